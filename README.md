@@ -1,0 +1,3 @@
+# Echoes in the Wiring
+
+A fault-finding game for the terminal. SPEC.md describes it.
