@@ -4,3 +4,4 @@ import extra/tui { Style }
 pub const plain = Style {}
 pub const faint = Style { dim: true }
 pub const title = Style { bold: true }
+pub const cable = Style { color: :numbered(173) }

@@ -10,7 +10,7 @@ pub fn show(edit app: App) {
   ui.canvas(
     width: :fixed(plan_view.columns),
     height: :fixed(plan_view.rows),
-    (edit frame) => plan_view.draw(edit frame, app.floor),
+    (edit frame) => plan_view.draw(edit frame, app.floor, app.cables),
   )
   if ui.is_pressed(:char('q'), help: "quit") { ui.quit() }
   ui.key_help()

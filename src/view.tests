@@ -15,3 +15,12 @@ test "the plan shows every flat" {
     expect screen.contains(flat.number) and screen.contains(flat.resident)
   }
 }
+
+test "the plan shows the cable and its sockets" {
+  var app = App.new(1)
+  rows = screen_after(edit app, "").lines().map(line => line.char_list())
+  for socket in app.cables.spots_with(:socket) {
+    at = app.cables.spots[socket].at
+    expect rows[1 + at.y][2 * at.x] == 'o'
+  }
+}
