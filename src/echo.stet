@@ -45,11 +45,40 @@ fn obstacle_at(cables: Wiring, setup: Setup, spot: SpotId) -> Obstacle {
   }
 }
 
+spec fn is_joined(cables: Wiring, from: SpotId, to: SpotId) -> Bool {
+  from < cables.spots.size and cables.spots[from].neighbors.has(to)
+}
+
+// A path ends at the tester, can't pass the fault, and can't turn back on sound, unbranched cable.
+spec fn may_continue(cables: Wiring, setup: Setup, from: SpotId, spot: SpotId, to: SpotId) -> Bool {
+  if spot == setup.tester or not is_joined(cables, spot, to) { return false }
+  if setup.fault is some(fault) and fault.spot == spot { return to == from }
+  to != from or cables.spots[spot].neighbors.size != 2
+}
+
+// Whether a path of exactly this many metres leaves the tester, and ends with the metre from `spot`
+// to `to`.
+spec fn has_path(cables: Wiring, setup: Setup, spot: SpotId, to: SpotId, metres: Int) -> Bool {
+  if metres <= 1 {
+    return metres == 1 and spot == setup.tester and is_joined(cables, spot, to)
+  }
+
+  any from: SpotId {
+    has_path(cables, setup, from, spot, metres - 1) and may_continue(cables, setup, from, spot, to)
+  }
+}
+
 // The height of the wave on each metre of cable, by the spots that it's going from and to.
 type Waves = Map<(SpotId, SpotId), Int>
 
 // Moves every wave on by one time step.
 fn advance(cables: Wiring, setup: Setup, waves: Waves) -> Waves {
+  claim every (spot, to), _ in result {
+    any from: SpotId {
+      waves.has((from, spot)) and may_continue(cables, setup, from, spot, to)
+    }
+  }
+
   var moved = Waves()
   for (from, spot), height in waves {
     obstacle = obstacle_at(cables, setup, spot)
@@ -64,10 +93,24 @@ fn advance(cables: Wiring, setup: Setup, waves: Waves) -> Waves {
 
 // The pulse leaves at step 0, and isn't itself part of the trace.
 pub fn record(cables: Wiring, setup: Setup, steps: Size) -> Trace uses nothing {
+  claim result.size == steps
+
+  // Every echo came back to the tester along a real path, one metre in each step.
+  claim every step in 0..steps {
+    if result[step] != 0 {
+      any last: SpotId { has_path(cables, setup, last, setup.tester, step) }
+    }
+  }
+
   first = cables.spots[setup.tester].neighbors[0]
   var waves = Waves(), heights = List.filled(steps, 0)
   waves[(setup.tester, first)] = pulse
   for step in 1..steps {
+    invariant every (spot, to), _ in waves { has_path(cables, setup, spot, to, step) }
+    invariant every earlier in 0..steps {
+      if heights[earlier] != 0 { has_path(cables, setup, first, setup.tester, earlier) }
+    }
+
     if waves.get((first, setup.tester)) is some(height) { heights[step] = height }
     waves = advance(cables, setup, waves)
   }
