@@ -50,6 +50,8 @@ pub fn Wiring.spot_at(self, at: Point) -> SpotId? { @spots.find_where(spot => sp
 
 // Returns the metres of cable between `origin` and each spot.
 pub fn Wiring.distances_from(self, origin: SpotId) -> List<Int> {
+  claim result.size == @spots.size
+
   var distances = List.filled(@spots.size, 0)
   var pending: List<(SpotId, SpotId)> = [(origin, origin)]
   while pending.pop() is some((previous, spot)) {

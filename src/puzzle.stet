@@ -1,0 +1,155 @@
+// One building's fault, and the traces that could be bought to find it. Buildings are drawn at
+// random until one is fair, and hard enough for its day.
+import random { Rng }
+import ./echo { Damage, Fault, Setup, Trace }
+import ./floor { Floor }
+import ./installer
+import ./wiring { SpotId, Wiring }
+
+// Of the floor's `sockets`, the player can get at those that are `recorded`, which have a trace
+// from installation day, and those that are `unrecorded`. The cabinet's trace leaves `suspects` or
+// more.
+pub table Day | title: Str  | sockets: Size | recorded: Size | unrecorded: Size | suspects: Size {
+  monday      | "Monday"    | 4             | 2              | 0                | 2
+  tuesday     | "Tuesday"   | 6             | 3              | 0                | 3
+  wednesday   | "Wednesday" | 8             | 3              | 1                | 4
+  thursday    | "Thursday"  | 9             | 4              | 1                | 5
+  friday      | "Friday"    | 10            | 3              | 2                | 6
+}
+
+pub const trace_steps = 256
+
+// The smallest change, in nanovolts, that a player is expected to notice.
+pub const faintest_clue = 500_000
+
+// In dollars.
+pub type Price = Int where 0 <= it <= 40
+
+// Somewhere that the tester can be plugged in. `distances` has the metres from there to each spot.
+pub data TestPoint {
+  spot: SpotId,
+  price: Price,
+  distances: List<Int>,
+  today: Trace,
+  installed: Trace?,
+}
+
+// The first test point is the cabinet.
+pub type Puzzle {
+  pub readonly floor: Floor,
+  pub readonly cables: Wiring,
+  pub readonly fault: Fault,
+  pub readonly test_points: List<TestPoint>,
+}
+  claim 1 <= @test_points.size <= 6
+  claim @fault.spot < @cables.spots.size
+  claim every point in @test_points { point.distances.size == @cables.spots.size }
+
+  // The traces that are kept are those that a new test would give.
+  claim every point in @test_points { is_faithful(point, @cables, @fault) }
+
+  // The sockets that have a record tell the fault from every other spot.
+  claim every other in 0..@cables.spots.size {
+    other == @fault.spot or any point in @test_points {
+      point.installed is not none and point.distances[other] != point.distances[@fault.spot]
+    }
+  }
+
+spec fn is_faithful(point: TestPoint, cables: Wiring, fault: Fault) -> Bool {
+  before = Setup { tester: point.spot, fault: none }
+  point.today == echo.record(cables, Setup { tester: point.spot, fault }, trace_steps)
+    and (point.installed is none or point.installed == echo.record(cables, before, trace_steps))
+}
+
+pub fn Puzzle.generate(seed: Int, day: Day) -> Puzzle uses nothing {
+  var rng = random.stream(seed, Int(day))
+  loop {
+    if propose(edit rng, day) is some(puzzle) { return puzzle }
+  }
+}
+
+fn propose(edit rng: Rng, day: Day) -> Puzzle? {
+  floor = Floor.generate(edit rng)
+  cables = try installer.install(edit rng, floor, day.sockets)
+  spot = try rng.choice(cables.spots_with(:cable))
+  fault = Fault { spot, damage: if rng.chance(0.5) { :broken } else { :shorted } }
+  if suspects_from_cabinet(cables, spot).size < day.suspects { return none }
+
+  test_points = choose_test_points(edit rng, cables, fault, day)
+  if not singles_out(test_points, spot, cables.spots.size) { return none }
+  if not test_points.all(point => is_readable(point, spot)) { return none }
+  Puzzle { floor, cables, fault, test_points }
+}
+
+// Returns the spots of plain cable that are as far from the cabinet as the fault is.
+fn suspects_from_cabinet(cables: Wiring, fault: SpotId) -> List<SpotId> {
+  distances = cables.distances_from(wiring.cabinet)
+  cables.spots_with(:cable).filter(spot => distances[spot] == distances[fault])
+}
+
+// The sockets are numbered from west to east, so that neither a number nor a price hints at the
+// fault.
+fn choose_test_points(edit rng: Rng, cables: Wiring, fault: Fault, day: Day) -> List<TestPoint> {
+  claim 1 <= result.size <= 1 + day.recorded + day.unrecorded
+  claim every point in result {
+    point.distances.size == cables.spots.size and is_faithful(point, cables, fault)
+  }
+
+  var points = List<TestPoint>()
+  for drawn, socket in rng.sample(cables.spots_with(:socket), day.recorded + day.unrecorded) {
+    has_record = drawn < day.recorded
+    price = if has_record { 5 * rng.between(4, 8) } else { 5 }
+    points.push(test_point(cables, fault, socket, price, has_record))
+  }
+
+  points.sort_by(point => cables.spots[point.spot].at.x)
+  points.insert(0, test_point(cables, fault, wiring.cabinet, 0, true))
+  points
+}
+
+fn test_point(
+  cables: Wiring,
+  fault: Fault,
+  tester: SpotId,
+  price: Price,
+  has_record: Bool,
+) -> TestPoint {
+  claim result.distances.size == cables.spots.size and is_faithful(result, cables, fault)
+
+  TestPoint {
+    spot: tester,
+    price,
+    distances: cables.distances_from(tester),
+    today: echo.record(cables, Setup { tester, fault }, trace_steps),
+    installed: if has_record {
+      echo.record(cables, Setup { tester, fault: none }, trace_steps)
+    } else {
+      none
+    },
+  }
+}
+
+fn singles_out(points: [TestPoint], fault: SpotId, spot_count: Size) -> Bool {
+  claim result == every other in 0..spot_count {
+    other == fault or any point in points { tells_apart(point, fault, other) }
+  }
+
+  for other in 0..spot_count {
+    if other != fault and not points.any(point => tells_apart(point, fault, other)) { return false }
+  }
+
+  true
+}
+
+fn tells_apart(point: TestPoint, one: SpotId, other: SpotId) -> Bool {
+  point.installed is not none and point.distances[one] != point.distances[other]
+}
+
+// Whether the fault's own echo is on the trace and large enough to see, if there's a record to
+// compare it with.
+fn is_readable(point: TestPoint, fault: SpotId) -> Bool {
+  installed = point.installed else return true
+  step = echo.first_change(installed, point.today) else return false
+  step == 2 * point.distances[fault]
+    and (point.today[step] - installed[step]).abs() >= faintest_clue
+}
