@@ -1,0 +1,121 @@
+// One call-out: buying traces, opening walls and getting paid. The puzzle is private to this
+// module, which gives out a trace only once it's bought, and the fault only once the job is over.
+import ./echo { Fault }
+import ./floor { Floor }
+import ./puzzle { Price, Puzzle, TestPoint }
+import ./wiring { SpotId, Wiring }
+
+// In dollars. The fee covers every trace and one mistake.
+pub const fee = 400
+pub const plastering = 150
+
+// The residents send the player away after this many wrong walls.
+const patience = 2
+
+pub type Status = searching | fixed | dismissed
+
+// What the player knows about a test point before buying its trace.
+pub data Offer { spot: SpotId, price: Price, has_record: Bool, is_bought: Bool }
+
+pub type Job {
+  puzzle: Puzzle,
+  // What has been paid for each test point, or none if it hasn't been bought.
+  paid: List<Price?>,
+  pub readonly wrong_walls: List<SpotId> = [],
+  pub readonly status: Status = :searching,
+}
+  claim @paid.size == @puzzle.test_points.size
+  claim if @status is :dismissed { @wrong_walls.size == 2 } else { @wrong_walls.size <= 1 }
+
+// The cabinet's trace comes with the job.
+pub fn Job.new(take puzzle: Puzzle) -> Job {
+  claim result.status is :searching and result.wrong_walls.is_empty()
+  claim every number in 1..result.paid.size { result.paid[number] is none }
+
+  var paid: List<Price?> = List.filled(puzzle.test_points.size, none)
+  paid[0] = 0
+  Job { puzzle, paid }
+}
+
+pub fn Job.floor(self) -> read Floor { @puzzle.floor }
+pub fn Job.cables(self) -> read Wiring { @puzzle.cables }
+pub fn Job.is_over(self) -> Bool { @status is not :searching }
+
+// A test point's number is its position in this list.
+pub fn Job.offers(self) -> List<Offer> {
+  List.filled_by(@paid.size, number => {
+    point = @puzzle.test_points[number]
+    Offer {
+      spot: point.spot,
+      price: point.price,
+      has_record: point.installed is not none,
+      is_bought: @paid[number] is not none,
+    }
+  })
+}
+
+// After the job, every trace is free to study.
+pub fn Job.reading(self, number: Size) -> read TestPoint? {
+  require number < @paid.size
+  claim (result is not none) == (@paid[number] is not none or @status is not :searching)
+  claim if result is some(point) { point == @puzzle.test_points[number] }
+
+  if @paid[number] is none and not @is_over() { return none }
+  @puzzle.test_points[number]
+}
+
+pub fn Job.revealed_fault(self) -> Fault? {
+  claim result == if @status is :searching { none } else { @puzzle.fault }
+
+  if @is_over() { @puzzle.fault } else { none }
+}
+
+pub fn Job.spent(self) -> Int { @paid.sum(price => price else 0) }
+
+// A trace is charged for once, and only while the job is on.
+pub fn Job.buy(edit self, number: Size) {
+  require number < @paid.size
+  claim identical(self, Job { ..old self, paid: @paid })
+  claim if @status is :searching and (old @paid)[number] is none {
+    @paid[number] is not none and @spent() == (old self).spent() + @puzzle.test_points[number].price
+  } else {
+    @paid == old @paid
+  }
+
+  claim every other in 0..@paid.size { other == number or @paid[other] == (old @paid)[other] }
+
+  if not @is_over() and @paid[number] is none { @paid[number] = @puzzle.test_points[number].price }
+}
+
+pub type Refusal = job_is_over | not_plain_cable | already_open
+
+// This never depends on where the fault is, so asking gives nothing away.
+pub fn Job.refusal_to_open(self, spot: SpotId) -> Refusal? {
+  if @is_over() { return :job_is_over }
+  if @puzzle.cables.fitting(spot) is not :cable { return :not_plain_cable }
+  if @wrong_walls.has(spot) { :already_open } else { none }
+}
+
+pub fn Job.open(edit self, spot: SpotId) {
+  claim fails == ((old self).refusal_to_open(spot) is not none)
+  claim if fails { identical(self, old self) }
+  claim if succeeds { (@status is :fixed) == (spot == @puzzle.fault.spot) }
+  claim identical(@puzzle, old @puzzle) and @paid == old @paid
+
+  if @refusal_to_open(spot) is some(refusal) { fail refusal }
+  if spot == @puzzle.fault.spot {
+    @status = :fixed
+    return
+  }
+
+  @wrong_walls.push(spot)
+  if @wrong_walls.size == patience { @status = :dismissed }
+}
+
+// What the player takes home, or would if she opened the right wall now.
+pub fn Job.earnings(self) -> Int {
+  claim 0 <= result <= fee
+  claim (result == 0) == (@status is :dismissed)
+
+  if @status is :dismissed { 0 } else { fee - @spent() - plastering * @wrong_walls.size }
+}

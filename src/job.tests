@@ -1,0 +1,56 @@
+import ./puzzle { Day }
+
+fn new_job(day: Day = :friday) -> Job { Job.new(Puzzle.generate(1, day)) }
+
+fn Job.sound_spots(self) -> List<SpotId> {
+  @cables().spots_with(:cable).filter(spot => spot != @puzzle.fault.spot)
+}
+
+test "a trace stays hidden until it's bought, and costs its price once" {
+  var job = new_job()
+  expect job.reading(0) is not none and job.reading(1) is none and job.earnings() == 400
+  job.buy(1)
+  first = copy job.reading(1)?.today
+  job.buy(1)
+  job.buy(0)
+  expect first is not none and job.reading(1)?.today == first
+  expect job.earnings() == 400 - job.offers()[1].price
+  expect job.offers().map(offer => offer.is_bought) == [true, true, false, false, false, false]
+}
+
+test "opening the fault's spot fixes it, and makes every trace free" {
+  var job = new_job()
+  expect job.revealed_fault() is none
+  job.open(job.puzzle.fault.spot)
+  expect job.status is :fixed and job.revealed_fault() == job.puzzle.fault
+  job.buy(2)
+  expect job.reading(2) is not none and job.earnings() == 400
+  expect job.open(job.sound_spots()[0]) fails :job_is_over
+}
+
+test "one wrong wall costs plastering, and a second ends the job" {
+  var job = new_job()
+  sound = job.sound_spots()
+  job.open(sound[0])
+  expect job.status is :searching and job.earnings() == 250 and job.revealed_fault() is none
+  expect job.open(sound[0]) fails :already_open
+  job.open(sound[1])
+  expect job.status is :dismissed and job.earnings() == 0
+  expect job.open(job.puzzle.fault.spot) fails :job_is_over
+}
+
+test "a socket, a junction or the cabinet can't be opened" {
+  var job = new_job()
+  spot = job.cables().spots_with(each(:cabinet, :socket, :tee))[0]
+  expect job.open(spot) fails :not_plain_cable
+  expect job.earnings() == 400
+}
+
+test "the job still pays after every trace and one wrong wall" {
+  var job = new_job(each(Day.all))
+  for number in 0..job.offers().size { job.buy(number) }
+  job.open(job.sound_spots()[0])
+  job.open(job.puzzle.fault.spot)
+  expect job.status is :fixed
+  expect job.earnings() == 250 - job.offers().sum(offer => offer.price)
+}
