@@ -1,0 +1,71 @@
+// The oscilloscope's knobs, and what it plots. It counts in metres of cable: an echo from a metre
+// further away takes two more time steps, one out and one back.
+import ./puzzle { TestPoint, trace_steps }
+
+pub const last_metre = trace_steps / 2 - 1
+pub type Metres = Int where 0 <= it <= last_metre
+
+pub table Mode | title: Str                     | next: Mode {
+  overlay      | "both days"                    | :difference
+  difference   | "today minus installation day" | :today
+  today        | "today"                        | :overlay
+}
+
+// The millivolts between the middle of the plot and its top, at each gain.
+const full_scales = [1000, 500, 200, 100, 50, 20, 10, 5, 2, 1]
+type Gain = Int where 0 <= it < 10
+type Zoom = Int where 0 <= it <= 3
+
+pub type Scope {
+  pub readonly cursor: Metres = 0,
+  mode: Mode = :overlay,
+  gain: Gain = 1,
+  zoom: Zoom = 1,
+}
+
+pub fn Scope.new() -> Scope { Scope {} }
+
+pub fn Scope.full_scale_millivolts(self) -> Int { full_scales[@gain] }
+pub fn Scope.dots_per_metre(self) -> Int { 1 << @zoom }
+
+// Each knob stops at its ends.
+pub fn Scope.move_cursor_to(edit self, metres: Int) { @cursor = metres.clamp(0, last_metre) }
+pub fn Scope.turn_gain(edit self, clicks: Int) { @gain = Gain.of(@gain + clicks) else @gain }
+pub fn Scope.turn_zoom(edit self, clicks: Int) { @zoom = Zoom.of(@zoom + clicks) else @zoom }
+pub fn Scope.next_mode(edit self) { @mode = @mode.next }
+
+// With no record from installation day, there's only today's trace to show.
+pub fn Scope.mode_for(self, point: TestPoint) -> Mode {
+  if point.installed is none { :today } else { @mode }
+}
+
+// Returns the heights to plot at a time step: one in front, and one behind it. They're the same
+// unless the days are overlaid.
+pub fn Scope.heights(self, point: TestPoint, step: Size) -> (Int, Int) {
+  today = point.today[step]
+  installed = point.installed else return (today, today)
+  match @mode {
+    :overlay => (today, installed[step])
+    :difference => (today - installed[step], today - installed[step])
+    :today => (today, today)
+  }
+}
+
+// Returns how many dots tall an echo is, on a plot that reaches `reach` dots each way. One that's
+// too tall is cut off at the edge.
+pub fn Scope.dots(self, height: Int, reach: Size) -> Int {
+  full_scale = @full_scale_millivolts() * 1_000_000
+  min((height.abs() * reach + full_scale / 2) / full_scale, reach) * height.sign()
+}
+
+// Moves to the nearest echo on one side that can be seen at this gain. `direction` is 1 or -1.
+pub fn Scope.jump_to_echo(edit self, point: TestPoint, direction: Int) {
+  // This is the smallest plot's reach, so that the cursor never stops at an invisible echo.
+  reach = 15
+  var metres = @cursor + direction
+  while 0 <= metres <= last_metre {
+    (front, back) = @heights(point, 2 * metres)
+    if @dots(front, reach) != 0 or @dots(back, reach) != 0 { return @move_cursor_to(metres) }
+    metres += direction
+  }
+}
