@@ -1,15 +1,14 @@
 // The state of the interface, and what the player can do to it. It knows nothing about the screen.
-import random
-import ./floor { Floor }
-import ./installer
-import ./wiring { Wiring }
+import ./job { Job }
+import ./puzzle { Puzzle, TestPoint }
+import ./scope { Scope }
 
-pub type App { pub readonly floor: Floor, pub readonly cables: Wiring }
+pub type App { pub readonly job: Job, pub scope: Scope = Scope.new() }
 
-pub fn App.new(seed: Int) -> App {
-  var rng = random.new(seed)
-  loop {
-    floor = Floor.generate(edit rng)
-    if installer.install(edit rng, floor, 8) is some(cables) { return App { floor, cables } }
-  }
+pub fn App.new(seed: Int) -> App { App { job: Job.new(Puzzle.generate(seed, :monday)) } }
+
+pub fn App.reading(self) -> read TestPoint {
+  @job.reading(0) else panic("the cabinet's trace comes with the job")
 }
+
+pub fn App.jump_to_echo(edit self, direction: Int) { @scope.jump_to_echo(@reading(), direction) }

@@ -11,7 +11,7 @@ fn screen_after(edit app: App, keys: Str) -> Text {
 test "the plan shows every flat" {
   var app = App.new(1)
   screen = screen_after(edit app, "")
-  for flat in app.floor.flats {
+  for flat in app.job.floor().flats {
     expect screen.contains(flat.number) and screen.contains(flat.resident)
   }
 }
@@ -19,8 +19,21 @@ test "the plan shows every flat" {
 test "the plan shows the cable and its sockets" {
   var app = App.new(1)
   rows = screen_after(edit app, "").lines().map(line => line.char_list())
-  for socket in app.cables.spots_with(:socket) {
-    at = app.cables.spots[socket].at
+  for socket in app.job.cables().spots_with(:socket) {
+    at = app.job.cables().spots[socket].at
     expect rows[1 + at.y][2 * at.x] == 'o'
   }
+}
+
+const up = "\x1b[A"
+const right = "\x1b[C"
+const left = "\x1b[D"
+
+test "the arrows and letters work the scope" {
+  var app = App.new(1)
+  expect screen_after(edit app, "{right}{right}{right}{left}").contains("step 4 = 2 m")
+  expect screen_after(edit app, up).contains("+200mV")
+  expect screen_after(edit app, "v").contains("today minus installation day")
+  expect not screen_after(edit app, "]").contains("change 0 mV")
+  expect screen_after(edit app, "+") != screen_after(edit app, "-")
 }

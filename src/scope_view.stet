@@ -1,0 +1,119 @@
+// Draws a trace in braille, which has two dots across and four down in each cell.
+import extra/tui { Frame, Style }
+import ./puzzle { TestPoint, trace_steps }
+import ./scope { Scope, last_metre }
+import ./styles
+
+// The columns that label the heights.
+const gutter = 8
+
+// The bit of each dot in a braille character, by its column and then its row.
+const braille_bits = [[1, 2, 4, 64], [8, 16, 32, 128]]
+const blank_braille = 0x2800
+
+// The part of the trace that's on the screen. `scrolled` columns are off to its left.
+type Window { scrolled: Int, dots_per_metre: Int, columns: Size, rows: Size }
+
+// Keeps the cursor in the middle, except near the ends of the trace.
+fn Window.new(scope: Scope, columns: Size, rows: Size) -> Window {
+  dots_per_metre = scope.dots_per_metre()
+  furthest = max((last_metre + 1) * dots_per_metre / 2 - columns, 0)
+  scrolled = (scope.cursor * dots_per_metre / 2 - columns / 2).clamp(0, furthest)
+  Window { scrolled, dots_per_metre, columns, rows }
+}
+
+// Returns the frame's column for a distance, or none if that's out of sight.
+fn Window.column_of(self, metres: Int) -> Int? {
+  column = metres * @dots_per_metre / 2 - @scrolled
+  if 0 <= column < @columns { gutter + column } else { none }
+}
+
+// The frame's last two rows are for the ruler.
+pub fn draw(edit frame: Frame, scope: Scope, point: TestPoint) {
+  if frame.columns <= gutter or frame.rows <= 2 { return }
+  window = Window(scope, frame.columns - gutter, frame.rows - 2)
+  cursor = window.column_of(scope.cursor) else panic("the window follows the cursor")
+  for row in 0..window.rows { frame.put(cursor, row, "┊", styles.cursor) }
+  for column in 0..window.columns {
+    for row in 0..window.rows { draw_cell(edit frame, window, scope, point, column, row) }
+  }
+
+  limit = scope.full_scale_millivolts()
+  for (row, label) in [(0, "+{limit}mV"), (window.rows / 2, "0"), (window.rows - 1, "-{limit}mV")] {
+    frame.put(0, row, label.pad_start(gutter - 1), styles.faint)
+  }
+
+  draw_ruler(edit frame, window)
+  frame.put(cursor, window.rows, "▲", styles.cursor)
+}
+
+fn draw_cell(
+  edit frame: Frame,
+  window: Window,
+  scope: Scope,
+  point: TestPoint,
+  column: Int,
+  row: Int,
+) {
+  baseline = 2 * window.rows
+  var front = 0, back = 0
+  for side in 0..2 {
+    step = (2 * (window.scrolled + column) + side) * 2 / window.dots_per_metre
+    if step >= trace_steps { continue }
+    (front_height, back_height) = scope.heights(point, step)
+    front |= bar_bits(side, baseline - 4 * row, scope.dots(front_height, baseline - 1))
+    back |= bar_bits(side, baseline - 4 * row, scope.dots(back_height, baseline - 1))
+  }
+
+  both = front | back
+  if both == 0 { return }
+  glyph = Char.of(u32(blank_braille + both)) else panic("every braille pattern is a character")
+  style = if front == back {
+    styles.signal
+  } else if both == back {
+    styles.installed_only
+  } else {
+    styles.today_only
+  }
+
+  frame.put(gutter + column, row, "{glyph}", style)
+}
+
+// Returns the dots that a bar from the baseline covers on one side of a cell, whose top dot is
+// `top` dots above the baseline.
+fn bar_bits(side: Int, top: Int, bar: Int) -> Int {
+  var bits = 0
+  for down, bit in braille_bits[side] {
+    if min(bar, 0) <= top - down <= max(bar, 0) { bits |= bit }
+  }
+
+  bits
+}
+
+fn draw_ruler(edit frame: Frame, window: Window) {
+  frame.put(gutter, window.rows, "─".repeat(window.columns), styles.faint)
+  frame.put(0, window.rows + 1, "metres".pad_start(gutter - 1), styles.faint)
+  for metres in 0..=last_metre by if window.dots_per_metre <= 2 { 10 } else { 5 } {
+    column = window.column_of(metres) else continue
+    frame.put(column, window.rows, "┬", styles.faint)
+    label = "{metres}"
+    if column + label.size <= frame.columns {
+      frame.put(column, window.rows + 1, label, styles.faint)
+    }
+  }
+}
+
+// Gives the heights at the cursor.
+pub fn readout(scope: Scope, point: TestPoint) -> Text {
+  step = 2 * scope.cursor
+  today = "step {step} = {scope.cursor} m   today {millivolts(point.today[step])}"
+  installed = point.installed else return "{today} mV"
+  change = point.today[step] - installed[step]
+  "{today}   installed {millivolts(installed[step])}   change {millivolts(change)} mV"
+}
+
+fn millivolts(height: Int) -> Text {
+  hundredths = (height.abs() + 5_000) / 10_000
+  if hundredths == 0 { return "0" }
+  "{if height < 0 { "-" } else { "+" }}{hundredths / 100}.{(hundredths % 100).zero_pad(2)}"
+}
