@@ -1,14 +1,66 @@
 // The state of the interface, and what the player can do to it. It knows nothing about the screen.
+import ./floor { Direction, Point, east_wall, south_wall }
 import ./job { Job }
 import ./puzzle { Puzzle, TestPoint }
-import ./scope { Scope }
+import ./scope { Metres, Scope }
+import ./wiring { SpotId }
 
-pub type App { pub readonly job: Job, pub scope: Scope = Scope.new() }
+pub type App {
+  pub readonly job: Job,
+  pub scope: Scope = Scope.new(),
+  // The number of the test point whose trace is on the scope.
+  pub readonly selected: Size = 0,
+  // How far the player thinks that the fault is from each test point, by its number.
+  pub readonly marks: Map<Size, Metres> = Map(),
+  // Where the player is pointing on the plan.
+  pub readonly pointer: Point,
+}
 
-pub fn App.new(seed: Int) -> App { App { job: Job.new(Puzzle.generate(seed, :monday)) } }
+pub fn App.new(seed: Int) -> App {
+  job = Job.new(Puzzle.generate(seed, :monday))
+  App { pointer: job.floor().cabinet, job }
+}
 
-pub fn App.reading(self) -> read TestPoint {
-  @job.reading(0) else panic("the cabinet's trace comes with the job")
+pub fn App.reading(self) -> read TestPoint { @reading_from(@selected) }
+
+fn App.reading_from(self, number: Size) -> read TestPoint {
+  @job.reading(number) else panic("only a trace that's been bought is shown or marked")
 }
 
 pub fn App.jump_to_echo(edit self, direction: Int) { @scope.jump_to_echo(@reading(), direction) }
+
+// A trace has one mark, which a second press in the same place removes.
+pub fn App.toggle_mark(edit self) {
+  if @marks.get(@selected) == @scope.cursor {
+    _ = @marks.swap_remove(@selected)
+  } else {
+    @marks[@selected] = @scope.cursor
+  }
+}
+
+// Returns the spots that could be opened and that fit every mark, or nothing if there are no marks.
+// It goes by the player's marks alone, so wrong marks give wrong suspects.
+pub fn App.suspects(self) -> List<SpotId> {
+  if @marks.is_empty() { return [] }
+  @job.cables().spots_with(:cable).filter(spot => {
+    @job.refusal_to_open(spot) is none
+      and @marks.all((number, metres) => @reading_from(number).distances[spot] == metres)
+  })
+}
+
+pub fn App.pointed_spot(self) -> SpotId? { @job.cables().spot_at(@pointer) }
+
+pub fn App.move_pointer(edit self, direction: Direction) {
+  next = @pointer.toward(direction)
+  if 0 <= next.x <= east_wall and 0 <= next.y <= south_wall { @pointer = next }
+}
+
+// Also takes the scope's cursor to where that suspect's echo would be.
+pub fn App.point_at_next_suspect(edit self) {
+  suspects = @suspects()
+  if suspects.is_empty() { return }
+  current = suspects.find_where(spot => spot == @pointed_spot())
+  next = suspects[if current is some(position) { (position + 1) % suspects.size } else { 0 }]
+  @pointer = @job.cables().spots[next].at
+  @scope.move_cursor_to(@reading().distances[next])
+}

@@ -1,10 +1,12 @@
 // Draws the wiring plan. A metre is one row or two columns, which makes it about square.
-import extra/tui { Frame, Style }
+import extra/tui { Frame, Run }
+import ./app { App }
 import ./floor { Direction, Floor, Point, east_wall, south_wall }
 import ./styles
-import ./wiring { Wiring }
+import ./wiring { SpotId }
 
-pub const columns = 2 * east_wall + 1
+// There's a spare column on each side, for the pointer's brackets.
+pub const columns = 2 * east_wall + 3
 pub const rows = south_wall + 1
 
 // These are indexed by the directions that a line leaves in: north is 1, east 2, south 4 and
@@ -12,11 +14,19 @@ pub const rows = south_wall + 1
 const wall_glyphs = " ╵╶└╷│┌├╴┘─┴┐┤┬┼".char_list()
 const cable_glyphs = " ╹╺┗╻┃┏┣╸┛━┻┓┫┳╋".char_list()
 
-pub fn draw(edit frame: Frame, floor: Floor, cables: Wiring) {
-  draw_walls(edit frame, floor)
-  draw_cables(edit frame, cables)
+pub fn draw(edit frame: Frame, app: App) {
+  draw_flats(edit frame, app.job.floor())
+  draw_walls(edit frame, app.job.floor())
+  draw_cables(edit frame, app)
+  frame.put(column_of(app.pointer) - 1, app.pointer.y, "[", styles.title)
+  frame.put(column_of(app.pointer) + 1, app.pointer.y, "]", styles.title)
+}
+
+fn column_of(at: Point) -> Int { 1 + 2 * at.x }
+
+fn draw_flats(edit frame: Frame, floor: Floor) {
   for flat in floor.flats {
-    column = 2 * flat.north_west.x + 2
+    column = column_of(flat.north_west) + 2
     frame.put(column, flat.north_west.y + 1, flat.number, styles.faint)
     frame.put(column, flat.north_west.y + 2, flat.resident, styles.faint)
   }
@@ -27,38 +37,55 @@ fn draw_walls(edit frame: Frame, floor: Floor) {
     for x in 0..=east_wall {
       at = Point { x, y }
       if not floor.has_wall(at) { continue }
-      draw_line(edit frame, at, wall_glyphs, styles.faint, next => floor.has_wall(next))
+      glyph = wall_glyphs[exits(at, next => floor.has_wall(next))]
+      frame.put(column_of(at), y, "{glyph}", styles.faint)
+      if floor.has_wall(at.toward(:east)) { frame.put(column_of(at) + 1, y, "─", styles.faint) }
     }
   }
 }
 
-fn draw_cables(edit frame: Frame, cables: Wiring) {
+// The spots that are as far away as the scope's cursor light up, to show where an echo there could
+// have come from.
+fn draw_cables(edit frame: Frame, app: App) {
+  cables = app.job.cables()
+  symbols = symbols_by_spot(app)
   for id, spot in cables.spots {
-    draw_line(
-      edit frame,
-      spot.at,
-      cable_glyphs,
-      styles.cable,
-      at => spot.neighbors.any(next => cables.spots[next].at == at),
+    joined = spot.neighbors.map(next => cables.spots[next].at)
+    line = Run {
+      text: "{cable_glyphs[exits(spot.at, next => joined.has(next))]}",
+      style: styles.cable,
+    }
+
+    symbol = symbols.get(id) else line
+    is_lit = app.reading().distances[id] == app.scope.cursor
+    frame.put(
+      column_of(spot.at),
+      spot.at.y,
+      symbol.text,
+      if is_lit { styles.lit } else { symbol.style },
     )
-    if cables.fitting(id) is :cabinet | :socket { put(edit frame, spot.at, "o", styles.plain) }
+    if joined.has(spot.at.toward(:east)) {
+      frame.put(column_of(spot.at) + 1, spot.at.y, "━", styles.cable)
+    }
   }
 }
 
-fn put(edit frame: Frame, at: Point, glyph: Str, style: Style) {
-  frame.put(2 * at.x, at.y, glyph, style)
+// Returns what to draw in place of the cable. Later symbols replace earlier ones.
+fn symbols_by_spot(app: App) -> Map<SpotId, Run> {
+  var symbols = Map<SpotId, Run>()
+  for socket in app.job.cables().spots_with(:socket) {
+    symbols[socket] = Run { text: "o", style: styles.cable }
+  }
+
+  for number, offer in app.job.offers() {
+    symbols[offer.spot] = Run { text: "{number}", style: styles.title }
+  }
+
+  for spot in app.suspects() { symbols[spot] = Run { text: "?", style: styles.suspect } }
+  symbols
 }
 
-// Draws the piece of a line at one point, and the column that joins it to the next point east.
-fn draw_line(edit frame: Frame, at: Point, glyphs: [Char], style: Style, joins: fn(Point) -> Bool) {
-  var exits = 0
-  for direction in Direction.all {
-    if joins(at.toward(direction)) { exits += 1 << Int(direction) }
-  }
-
-  put(edit frame, at, "{glyphs[exits]}", style)
-  east_to_west = 2 + 8
-  if joins(at.toward(:east)) {
-    frame.put(2 * at.x + 1, at.y, "{glyphs[east_to_west]}", style)
-  }
+// Returns a glyph's index for the line through a point.
+fn exits(at: Point, joins: fn(Point) -> Bool) -> Int {
+  Direction.all.sum(direction => if joins(at.toward(direction)) { 1 << Int(direction) } else { 0 })
 }

@@ -28,8 +28,11 @@ fn Window.column_of(self, metres: Int) -> Int? {
   if 0 <= column < @columns { gutter + column } else { none }
 }
 
+// A symbol on the ruler.
+pub data Flag { metres: Int, symbol: Text }
+
 // The frame's last two rows are for the ruler.
-pub fn draw(edit frame: Frame, scope: Scope, point: TestPoint) {
+pub fn draw(edit frame: Frame, scope: Scope, point: TestPoint, flags: [Flag]) {
   if frame.columns <= gutter or frame.rows <= 2 { return }
   window = Window(scope, frame.columns - gutter, frame.rows - 2)
   cursor = window.column_of(scope.cursor) else panic("the window follows the cursor")
@@ -45,6 +48,15 @@ pub fn draw(edit frame: Frame, scope: Scope, point: TestPoint) {
 
   draw_ruler(edit frame, window)
   frame.put(cursor, window.rows, "▲", styles.cursor)
+  for flag in flags {
+    column = window.column_of(flag.metres) else continue
+    frame.put(
+      column,
+      window.rows,
+      flag.symbol,
+      if column == cursor { styles.lit } else { styles.suspect },
+    )
+  }
 }
 
 fn draw_cell(

@@ -9,7 +9,7 @@ fn sample_point() -> TestPoint {
 
 fn drawn(knobs: Scope, size: (Int, Int)) -> Frame {
   var frame = Frame.new(size)
-  draw(edit frame, knobs, sample_point())
+  draw(edit frame, knobs, sample_point(), [])
   frame
 }
 

@@ -9,3 +9,5 @@ pub const cursor = Style { color: :cyan, bold: true }
 pub const signal = Style { color: :green }
 pub const today_only = Style { color: :yellow, bold: true }
 pub const installed_only = Style { color: :magenta, dim: true }
+pub const lit = Style { color: :cyan, reverse: true }
+pub const suspect = Style { color: :yellow, bold: true }

@@ -3,7 +3,7 @@ import extra/term_ui as ui
 import extra/tui { Run }
 import ./app { App }
 import ./plan_view
-import ./scope_view
+import ./scope_view { Flag }
 import ./styles
 
 // This runs again after every key, so the state changes only inside a handler.
@@ -12,12 +12,16 @@ pub fn show(edit app: App) {
   ui.canvas(
     width: :fixed(plan_view.columns),
     height: :fixed(plan_view.rows),
-    (edit frame) => plan_view.draw(edit frame, app.job.floor(), app.job.cables()),
+    (edit frame) => plan_view.draw(edit frame, app),
   )
   oscilloscope(app)
-  ui.label("←→ [ ] cursor  ↑↓ gain  +- zoom  v view  q quit", style: styles.faint)
+  ui.label(
+    "←→ [ ] cursor  ↑↓ gain  +- zoom  v view  m mark  Tab wasd point  q quit",
+    style: styles.faint,
+  )
 
   scope_keys(edit app)
+  plan_keys(edit app)
   if is_typed('q') { ui.quit() }
 }
 
@@ -34,6 +38,15 @@ fn scope_keys(edit app: App) {
   if is_typed('+') or is_typed('=') { app.scope.turn_zoom(1) }
   if is_typed('-') { app.scope.turn_zoom(-1) }
   if is_typed('v') { app.scope.next_mode() }
+  if is_typed('m') { app.toggle_mark() }
+}
+
+fn plan_keys(edit app: App) {
+  if is_typed('w') { app.move_pointer(:north) }
+  if is_typed('a') { app.move_pointer(:west) }
+  if is_typed('s') { app.move_pointer(:south) }
+  if is_typed('d') { app.move_pointer(:east) }
+  if ui.is_pressed(:tab) { app.point_at_next_suspect() }
 }
 
 fn oscilloscope(app: App) {
@@ -47,6 +60,8 @@ fn oscilloscope(app: App) {
   }
 
   ui.styled_text(heading, wraps: false)
-  ui.canvas((edit frame) => scope_view.draw(edit frame, app.scope, point))
+  var flags = app.suspects().map(spot => Flag { metres: point.distances[spot], symbol: "?" })
+  if app.marks.get(app.selected) is some(metres) { flags.push(Flag { metres, symbol: "M" }) }
+  ui.canvas((edit frame) => scope_view.draw(edit frame, app.scope, point, flags))
   ui.label(scope_view.readout(app.scope, point), style: styles.cursor)
 }

@@ -21,7 +21,8 @@ test "the plan shows the cable and its sockets" {
   rows = screen_after(edit app, "").lines().map(line => line.char_list())
   for socket in app.job.cables().spots_with(:socket) {
     at = app.job.cables().spots[socket].at
-    expect rows[1 + at.y][2 * at.x] == 'o'
+    number = app.job.offers().find_where(offer => offer.spot == socket)
+    expect "{rows[1 + at.y][1 + 2 * at.x]}" == if number is some(digit) { "{digit}" } else { "o" }
   }
 }
 
@@ -36,4 +37,13 @@ test "the arrows and letters work the scope" {
   expect screen_after(edit app, "v").contains("today minus installation day")
   expect not screen_after(edit app, "]").contains("change 0 mV")
   expect screen_after(edit app, "+") != screen_after(edit app, "-")
+}
+
+test "m flags the ruler and the suspects, and Tab points at one" {
+  var app = App.new(1)
+  expect screen_after(edit app, "").contains("[0]")
+  screen = screen_after(edit app, "v]m\t")
+  expect screen.contains("─M─") and screen.contains("[?]")
+  expect not screen_after(edit app, "a").contains("[?]")
+  expect screen_after(edit app, "d").contains("[?]")
 }
