@@ -5,6 +5,9 @@ import ./puzzle { Puzzle, TestPoint }
 import ./scope { Metres, Scope }
 import ./wiring { SpotId }
 
+// Anything that costs money waits for a yes.
+pub type Question = buy(Size)
+
 pub type App {
   pub readonly job: Job,
   pub scope: Scope = Scope.new(),
@@ -14,6 +17,7 @@ pub type App {
   pub readonly marks: Map<Size, Metres> = Map(),
   // Where the player is pointing on the plan.
   pub readonly pointer: Point,
+  pub readonly question: Question? = none,
 }
 
 pub fn App.new(seed: Int) -> App {
@@ -25,6 +29,29 @@ pub fn App.reading(self) -> read TestPoint { @reading_from(@selected) }
 
 fn App.reading_from(self, number: Size) -> read TestPoint {
   @job.reading(number) else panic("only a trace that's been bought is shown or marked")
+}
+
+// Shows a test point's trace, or offers it for sale. A number that no test point has is ignored.
+pub fn App.choose_test_point(edit self, number: Size) {
+  if number >= @job.offers().size { return }
+  if @job.reading(number) is none { @question = :buy(number) } else { @select(number) }
+}
+
+fn App.select(edit self, number: Size) {
+  if number != @selected { @scope.move_cursor_to(@marks.get(number) else 0) }
+  @selected = number
+}
+
+pub fn App.decline(edit self) { @question = none }
+
+pub fn App.confirm(edit self) {
+  question = @question.take() else return
+  match question {
+    :buy(number) => {
+      @job.buy(number)
+      @select(number)
+    }
+  }
 }
 
 pub fn App.jump_to_echo(edit self, direction: Int) { @scope.jump_to_echo(@reading(), direction) }

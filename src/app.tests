@@ -44,3 +44,24 @@ test "the pointer stops at the outer walls" {
 
   expect app.pointer == Point { x: 26, y: 0 }
 }
+
+test "marking the first change of every trace leaves one suspect" (seed: Int) {
+  var app = App.new(seed)
+  for number in 0..app.job.offers().size {
+    app.choose_test_point(number)
+    app.confirm()
+    app.mark_first_change()
+  }
+
+  expect app.suspects().size == 1
+}
+
+test "going back to a trace puts the cursor on its mark" {
+  var app = App.new(1)
+  app.mark_first_change()
+  app.choose_test_point(1)
+  app.confirm()
+  expect app.scope.cursor == 0
+  app.choose_test_point(0)
+  expect app.scope.cursor == app.marks.get(0)
+}

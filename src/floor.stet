@@ -72,6 +72,13 @@ fn party_wall(edit rng: Rng, place: Int) -> Int {
   place * east_wall / flats_per_side + rng.below(2)
 }
 
+// A wall that two flats share goes by the western one.
+pub fn Floor.place_name(self, at: Point) -> Text {
+  if at == @cabinet { return "cabinet" }
+  flat = @flats.first_where(flat => flat.contains(at)) else return "corridor"
+  "{flat.number} {flat.resident}"
+}
+
 pub fn Floor.has_wall(self, at: Point) -> Bool {
   ends_corridor = at.y == corridor and (at.x == 0 or at.x == east_wall)
   ends_corridor or at == @fire_door or @flats.any(flat => flat.has_wall(at))

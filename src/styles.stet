@@ -11,3 +11,5 @@ pub const today_only = Style { color: :yellow, bold: true }
 pub const installed_only = Style { color: :magenta, dim: true }
 pub const lit = Style { color: :cyan, reverse: true }
 pub const suspect = Style { color: :yellow, bold: true }
+pub const selected = Style { reverse: true }
+pub const question = Style { color: :yellow, bold: true, reverse: true }

@@ -1,6 +1,7 @@
 // What the screen shows, and what each key does.
 import extra/term_ui as ui
 import extra/tui { Run }
+import ./advice
 import ./app { App }
 import ./plan_view
 import ./scope_view { Flag }
@@ -8,24 +9,34 @@ import ./styles
 
 // This runs again after every key, so the state changes only inside a handler.
 pub fn show(edit app: App) {
-  ui.label("Echoes in the Wiring", style: styles.title)
-  ui.canvas(
-    width: :fixed(plan_view.columns),
-    height: :fixed(plan_view.rows),
-    (edit frame) => plan_view.draw(edit frame, app),
-  )
+  header(app)
+  ui.row(height: :fixed(plan_view.rows), gap: 1, () => {
+    ui.canvas(width: :fixed(plan_view.columns), (edit frame) => plan_view.draw(edit frame, app))
+    ui.column(width: :fill, () => test_point_list(app))
+  })
+
   oscilloscope(app)
+  ui.label(
+    advice.line(app),
+    style: if app.question is none { styles.plain } else { styles.question },
+  )
   ui.label(
     "←→ [ ] cursor  ↑↓ gain  +- zoom  v view  m mark  Tab wasd point  q quit",
     style: styles.faint,
   )
 
+  if is_typed('q') { ui.quit() }
+  if app.question is not none { return question_keys(edit app) }
   scope_keys(edit app)
   plan_keys(edit app)
-  if is_typed('q') { ui.quit() }
 }
 
 fn is_typed(letter: Char) -> Bool { ui.is_pressed(:char(letter)) }
+
+fn question_keys(edit app: App) {
+  if is_typed('y') { app.confirm() }
+  if is_typed('n') or ui.is_pressed(:escape) { app.decline() }
+}
 
 fn scope_keys(edit app: App) {
   if ui.is_pressed(:left) { app.scope.move_cursor_to(app.scope.cursor - 1) }
@@ -39,6 +50,9 @@ fn scope_keys(edit app: App) {
   if is_typed('-') { app.scope.turn_zoom(-1) }
   if is_typed('v') { app.scope.next_mode() }
   if is_typed('m') { app.toggle_mark() }
+  for number, digit in "0123456789".char_list() {
+    if is_typed(digit) { app.choose_test_point(number) }
+  }
 }
 
 fn plan_keys(edit app: App) {
@@ -49,10 +63,46 @@ fn plan_keys(edit app: App) {
   if ui.is_pressed(:tab) { app.point_at_next_suspect() }
 }
 
+fn header(app: App) {
+  ui.row(() => {
+    ui.label(" Echoes in the Wiring", style: styles.title)
+    ui.spacer()
+    ui.label("Pay ${app.job.earnings()} ", style: styles.title)
+  })
+}
+
+fn test_point_list(app: App) {
+  for number, offer in app.job.offers() {
+    place = app.job.floor().place_name(app.job.cables().spots[offer.spot].at)
+    state = if app.marks.get(number) is some(metres) {
+      "M {metres} m"
+    } else if app.job.reading(number) is not none {
+      "✓"
+    } else {
+      "${offer.price}"
+    }
+
+    ui.label(
+      "{number} {place.pad_end(11)} {state.pad_start(7)}{if offer.has_record { " " } else { "*" }}",
+      style: if number == app.selected { styles.selected } else { styles.plain },
+    )
+  }
+
+  if app.job.offers().any(offer => not offer.has_record) {
+    ui.label("* no installation trace", style: styles.faint)
+  }
+
+  ui.spacer()
+  if app.pointed_spot() is some(spot) {
+    ui.label("[ ] is {app.reading().distances[spot]} m from {app.selected}", style: styles.faint)
+  }
+}
+
 fn oscilloscope(app: App) {
   point = app.reading()
   mode = app.scope.mode_for(point)
-  var heading: List<Run> = [Run { text: "From the cabinet: {mode.title}", style: styles.title }]
+  source = if app.selected == 0 { "Cabinet" } else { "Socket {app.selected}" }
+  var heading: List<Run> = [Run { text: "{source}: {mode.title}", style: styles.title }]
   if mode is :overlay {
     heading.push(Run { text: "   ⡇same", style: styles.signal })
     heading.push(Run { text: "  ⡇today", style: styles.today_only })

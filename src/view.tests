@@ -47,3 +47,19 @@ test "m flags the ruler and the suspects, and Tab points at one" {
   expect not screen_after(edit app, "a").contains("[?]")
   expect screen_after(edit app, "d").contains("[?]")
 }
+
+test "a trace is bought only after y, and looking again is free and shows the same" {
+  var app = App.new(1)
+  price = app.job.offers()[1].price
+  expect screen_after(edit app, "1").contains("Test from socket 1 for ${price}?")
+  expect screen_after(edit app, "2vmn").contains("Cabinet: both days") and app.job.earnings() == 400
+  bought = screen_after(edit app, "1y")
+  expect bought.contains("Socket 1: both days") and bought.contains("Pay ${400 - price}")
+  expect screen_after(edit app, "0") != bought
+  expect screen_after(edit app, "1y") == bought
+}
+
+test "a number that no socket has does nothing" {
+  var app = App.new(1)
+  expect screen_after(edit app, "") == screen_after(edit app, "9y")
+}
