@@ -1,10 +1,49 @@
 // The line under the scope, which asks a question or suggests what to do next. Each fits in 80
 // columns. It goes only by what the player can see, so it doesn't know whether a mark is right.
-import ./app { App, Question }
+import ./app { App, Notice, Question }
+import ./echo { Fault }
+import ./job
 
 pub fn line(app: App) -> Text {
   if app.question is some(question) { return "{wording(app, question)}  y/n" }
-  hint(app)
+  if app.job.revealed_fault() is some(fault) { return verdict(app, fault) }
+  if app.notice is some(notice) { explanation(notice) } else { hint(app) }
+}
+
+const causes_of_breaks: List<Text> = [
+  "A mouse chewed through it",
+  "A drill cut it in two",
+  "An old splice let go",
+]
+
+const causes_of_shorts: List<Text> = [
+  "A picture nail pierced it",
+  "A leak soaked it",
+  "A staple crushed it",
+]
+
+fn verdict(app: App, fault: Fault) -> Text {
+  (name, causes) = match fault.damage {
+    :broken => ("break", causes_of_breaks)
+    :shorted => ("short", causes_of_shorts)
+  }
+
+  if app.job.status is :dismissed {
+    return "Wrong again, and the residents show you the door. The {name} was at the X."
+  }
+
+  "You found the {name}! {causes[fault.spot % causes.size]}. The floor is back online."
+}
+
+fn explanation(notice: Notice) -> Text {
+  match notice {
+    :wrong_wall =>
+      "The cable here is sound. Plastering costs ${job.plastering}, and you have one more try."
+    :refused(:not_plain_cable) =>
+      "The fault is in plain cable, and not at a socket or a junction. Point at some."
+    :refused(:already_open) => "You've opened this wall already."
+    :refused(:job_is_over) => "The job is over."
+  }
 }
 
 fn wording(app: App, question: Question) -> Text {
@@ -13,6 +52,11 @@ fn wording(app: App, question: Question) -> Text {
       offer = app.job.offers()[number]
       warning = if offer.has_record { "" } else { " It has no installation trace to compare." }
       "Test from socket {number} for ${offer.price}?{warning}"
+    }
+    :open(spot) => {
+      place = app.job.floor().place_name(app.job.cables().spots[spot].at)
+      cost = if app.job.wrong_walls.is_empty() { "costs ${job.plastering}" } else { "ends the job" }
+      "Open this wall ({place})? A mistake {cost}."
     }
   }
 }
@@ -28,7 +72,7 @@ fn hint(app: App) -> Text {
 
   match app.suspects().size {
     0 => "No wall fits your marks. Raise the gain: is there an earlier, fainter change?"
-    1 => "One wall fits your marks. Tab points at it."
+    1 => "One wall fits your marks. Tab points at it, and Enter opens it."
     count => "{count} walls fit. Press the number of a socket that's nearer to some than to others."
   }
 }

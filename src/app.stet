@@ -1,12 +1,15 @@
 // The state of the interface, and what the player can do to it. It knows nothing about the screen.
 import ./floor { Direction, Point, east_wall, south_wall }
-import ./job { Job }
+import ./job { Job, Refusal }
 import ./puzzle { Puzzle, TestPoint }
 import ./scope { Metres, Scope }
 import ./wiring { SpotId }
 
 // Anything that costs money waits for a yes.
-pub type Question = buy(Size)
+pub type Question = buy(Size) | open(SpotId)
+
+// What came of the last key, if it needs saying.
+pub type Notice = refused(Refusal) | wrong_wall
 
 pub type App {
   pub readonly job: Job,
@@ -18,6 +21,7 @@ pub type App {
   // Where the player is pointing on the plan.
   pub readonly pointer: Point,
   pub readonly question: Question? = none,
+  pub notice: Notice? = none,
 }
 
 pub fn App.new(seed: Int) -> App {
@@ -42,6 +46,19 @@ fn App.select(edit self, number: Size) {
   @selected = number
 }
 
+pub fn App.ask_to_open(edit self) {
+  spot = @pointed_spot() else {
+    @notice = :refused(:not_plain_cable)
+    return
+  }
+
+  if @job.refusal_to_open(spot) is some(refusal) {
+    @notice = :refused(refusal)
+  } else {
+    @question = :open(spot)
+  }
+}
+
 pub fn App.decline(edit self) { @question = none }
 
 pub fn App.confirm(edit self) {
@@ -50,6 +67,13 @@ pub fn App.confirm(edit self) {
     :buy(number) => {
       @job.buy(number)
       @select(number)
+    }
+    :open(spot) => {
+      @job.open(spot) catch _ {
+        panic("the question is asked only about a wall that can be opened")
+      }
+
+      if not @job.is_over() { @notice = :wrong_wall }
     }
   }
 }

@@ -45,7 +45,7 @@ test "the pointer stops at the outer walls" {
   expect app.pointer == Point { x: 26, y: 0 }
 }
 
-test "marking the first change of every trace leaves one suspect" (seed: Int) {
+test "marking the first change of every trace leaves just the fault" (seed: Int) {
   var app = App.new(seed)
   for number in 0..app.job.offers().size {
     app.choose_test_point(number)
@@ -54,6 +54,10 @@ test "marking the first change of every trace leaves one suspect" (seed: Int) {
   }
 
   expect app.suspects().size == 1
+  app.point_at_next_suspect()
+  app.ask_to_open()
+  app.confirm()
+  expect app.job.status is :fixed
 }
 
 test "going back to a trace puts the cursor on its mark" {

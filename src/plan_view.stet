@@ -82,6 +82,11 @@ fn symbols_by_spot(app: App) -> Map<SpotId, Run> {
   }
 
   for spot in app.suspects() { symbols[spot] = Run { text: "?", style: styles.suspect } }
+  for spot in app.job.wrong_walls { symbols[spot] = Run { text: "#", style: styles.mistake } }
+  if app.job.revealed_fault() is some(fault) {
+    symbols[fault.spot] = Run { text: "X", style: styles.fault }
+  }
+
   symbols
 }
 

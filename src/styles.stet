@@ -13,3 +13,5 @@ pub const lit = Style { color: :cyan, reverse: true }
 pub const suspect = Style { color: :yellow, bold: true }
 pub const selected = Style { reverse: true }
 pub const question = Style { color: :yellow, bold: true, reverse: true }
+pub const mistake = Style { color: :red, bold: true }
+pub const fault = Style { color: :red, bold: true, reverse: true }

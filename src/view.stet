@@ -21,9 +21,14 @@ pub fn show(edit app: App) {
     style: if app.question is none { styles.plain } else { styles.question },
   )
   ui.label(
-    "←→ [ ] cursor  ↑↓ gain  +- zoom  v view  m mark  Tab wasd point  q quit",
+    "←→[] cursor  ↑↓ gain  +- zoom  v view  m mark  Tab point  Enter open  q quit",
     style: styles.faint,
   )
+
+  ui.intercept_keys(_ => {
+    app.notice = none
+    false
+  })
 
   if is_typed('q') { ui.quit() }
   if app.question is not none { return question_keys(edit app) }
@@ -61,6 +66,7 @@ fn plan_keys(edit app: App) {
   if is_typed('s') { app.move_pointer(:south) }
   if is_typed('d') { app.move_pointer(:east) }
   if ui.is_pressed(:tab) { app.point_at_next_suspect() }
+  if ui.is_pressed(:enter) { app.ask_to_open() }
 }
 
 fn header(app: App) {
@@ -112,6 +118,10 @@ fn oscilloscope(app: App) {
   ui.styled_text(heading, wraps: false)
   var flags = app.suspects().map(spot => Flag { metres: point.distances[spot], symbol: "?" })
   if app.marks.get(app.selected) is some(metres) { flags.push(Flag { metres, symbol: "M" }) }
+  if app.job.revealed_fault() is some(fault) {
+    flags.push(Flag { metres: point.distances[fault.spot], symbol: "X" })
+  }
+
   ui.canvas((edit frame) => scope_view.draw(edit frame, app.scope, point, flags))
   ui.label(scope_view.readout(app.scope, point), style: styles.cursor)
 }

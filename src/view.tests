@@ -63,3 +63,26 @@ test "a number that no socket has does nothing" {
   var app = App.new(1)
   expect screen_after(edit app, "") == screen_after(edit app, "9y")
 }
+
+test "a job can be won with the keys" {
+  var app = App.new(1)
+  expect screen_after(edit app, "v]m1y]m2y]m").contains("One wall fits your marks")
+  expect screen_after(edit app, "\t\r").contains("A mistake costs $150.")
+  expect not app.job.is_over()
+  screen = screen_after(edit app, "y")
+  expect screen.contains("You found the short!") and screen.contains("[X]")
+}
+
+test "two wrong walls lose the job, and show where the fault was" {
+  var app = App.new(1)
+  expect screen_after(edit app, "\r").contains("The fault is in plain cable")
+  first = screen_after(edit app, "wa\ry")
+  expect first.contains("one more try") and first.contains("[#]") and first.contains("Pay $250")
+  expect not first.contains("X")
+  expect screen_after(edit app, "\r").contains("opened this wall already")
+  expect screen_after(edit app, "a").contains("Find the first echo")
+  expect screen_after(edit app, "\r").contains("A mistake ends the job.")
+  last = screen_after(edit app, "y")
+  expect last.contains("The short was at the X.") and last.contains("Pay $0")
+  expect last.count("X") == 3
+}
