@@ -2,6 +2,7 @@
 // module, which gives out a trace only once it's bought, and the fault only once the job is over.
 import ./echo { Fault }
 import ./floor { Floor }
+import ./par
 import ./puzzle { Price, Puzzle, TestPoint }
 import ./wiring { SpotId, Wiring }
 
@@ -119,3 +120,27 @@ pub fn Job.earnings(self) -> Int {
 
   if @status is :dismissed { 0 } else { fee - @spent() - plastering * @wrong_walls.size }
 }
+
+// The amounts are in dollars, and there are up to three stars.
+pub data Report { earnings: Int, spent: Int, par: Int, stars: Size }
+
+// There's no report until the job is over, since par hints at how far away the fault is.
+pub fn Job.report(self) -> Report? {
+  claim (result is none) == (@status is :searching)
+
+  if not @is_over() { return none }
+  target = par.of(@puzzle)
+  stars = if @status is :dismissed {
+    0
+  } else if not @wrong_walls.is_empty() {
+    1
+  } else if @spent() > target {
+    2
+  } else {
+    3
+  }
+
+  Report { earnings: @earnings(), spent: @spent(), par: target, stars }
+}
+
+pub fn Report.star_row(self) -> Text { "★".repeat(@stars) + "☆".repeat(3 - @stars) }

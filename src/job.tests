@@ -54,3 +54,19 @@ test "the job still pays after every trace and one wrong wall" {
   expect job.status is :fixed
   expect job.earnings() == 250 - job.offers().sum(offer => offer.price)
 }
+
+fn report_after(numbers: [Size], mistakes: Size) -> Report? {
+  var job = new_job(:monday)
+  for number in numbers { job.buy(number) }
+  for spot in job.sound_spots()[..mistakes] { job.open(spot) }
+  if not job.is_over() { job.open(job.puzzle.fault.spot) }
+  job.report()
+}
+
+test "three stars are for keeping to par, two for intact walls and one for a repair" {
+  expect new_job().report() is none
+  expect report_after([1], 0) == Report { earnings: 370, spent: 30, par: 30, stars: 3 }
+  expect report_after([2], 0) == Report { earnings: 360, spent: 40, par: 30, stars: 2 }
+  expect report_after([], 1) == Report { earnings: 250, spent: 0, par: 30, stars: 1 }
+  expect report_after([], 2) == Report { earnings: 0, spent: 0, par: 30, stars: 0 }
+}

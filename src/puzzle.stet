@@ -82,7 +82,7 @@ fn propose(edit rng: Rng, day: Day) -> Puzzle? {
 }
 
 // Returns the spots of plain cable that are as far from the cabinet as the fault is.
-fn suspects_from_cabinet(cables: Wiring, fault: SpotId) -> List<SpotId> {
+pub fn suspects_from_cabinet(cables: Wiring, fault: SpotId) -> List<SpotId> {
   distances = cables.distances_from(wiring.cabinet)
   cables.spots_with(:cable).filter(spot => distances[spot] == distances[fault])
 }

@@ -20,10 +20,7 @@ pub fn show(edit app: App) {
     advice.line(app),
     style: if app.question is none { styles.plain } else { styles.question },
   )
-  ui.label(
-    "←→[] cursor  ↑↓ gain  +- zoom  v view  m mark  Tab point  Enter open  q quit",
-    style: styles.faint,
-  )
+  footer(app)
 
   ui.intercept_keys(_ => {
     app.notice = none
@@ -124,4 +121,19 @@ fn oscilloscope(app: App) {
 
   ui.canvas((edit frame) => scope_view.draw(edit frame, app.scope, point, flags))
   ui.label(scope_view.readout(app.scope, point), style: styles.cursor)
+}
+
+fn footer(app: App) {
+  report = app.job.report() else {
+    keys = "←→[] cursor  ↑↓ gain  +- zoom  v view  m mark  Tab point  Enter open  q quit"
+    return ui.label(keys, style: styles.faint)
+  }
+
+  ui.row(gap: 3, () => {
+    ui.label(
+      "{report.star_row()} Traces cost ${report.spent}. Par is ${report.par}.",
+      style: styles.suspect,
+    )
+    ui.label("0-{app.job.offers().size - 1} study traces  q quit", style: styles.faint)
+  })
 }

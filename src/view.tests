@@ -71,6 +71,7 @@ test "a job can be won with the keys" {
   expect not app.job.is_over()
   screen = screen_after(edit app, "y")
   expect screen.contains("You found the short!") and screen.contains("[X]")
+  expect screen.contains("★★☆ Traces cost $70. Par is $30.")
 }
 
 test "two wrong walls lose the job, and show where the fault was" {
