@@ -1,8 +1,9 @@
 // The state of the interface, and what the player can do to it. It knows nothing about the screen.
 import ./floor { Direction, Point, east_wall, south_wall }
 import ./job { Job, Refusal }
-import ./puzzle { Puzzle, TestPoint }
+import ./puzzle { TestPoint }
 import ./scope { Metres, Scope }
+import ./week { Week }
 import ./wiring { SpotId }
 
 // Anything that costs money waits for a yes.
@@ -11,7 +12,11 @@ pub type Question = buy(Size) | open(SpotId)
 // What came of the last key, if it needs saying.
 pub type Notice = refused(Refusal) | wrong_wall
 
+pub type Page = workbench | payslip
+
 pub type App {
+  pub readonly week: Week,
+  pub readonly page: Page = :workbench,
   pub readonly job: Job,
   pub scope: Scope = Scope.new(),
   // The number of the test point whose trace is on the scope.
@@ -24,9 +29,24 @@ pub type App {
   pub notice: Notice? = none,
 }
 
-pub fn App.new(seed: Int) -> App {
-  job = Job.new(Puzzle.generate(seed, :monday))
-  App { pointer: job.floor().cabinet, job }
+pub fn App.new(take week: Week) -> App {
+  job = week.todays_job()
+  App { week, pointer: job.floor().cabinet, job }
+}
+
+// Goes from a finished job to the next, by way of the payslip at the end of a week.
+pub fn App.move_on(edit self) {
+  report = @job.report() else return
+  if @page is :workbench {
+    @week.add_report(report)
+    if @week.is_last_day() {
+      @page = :payslip
+      return
+    }
+  }
+
+  @week.next_day()
+  self = App.new(@week)
 }
 
 pub fn App.reading(self) -> read TestPoint { @reading_from(@selected) }

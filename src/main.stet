@@ -1,4 +1,4 @@
-// echoes [--seed N]
+// echoes [--seed N] [--day DAY]
 //
 // Runs the game on the terminal until the player quits.
 import cli
@@ -7,14 +7,17 @@ import screen_io { ScreenIo }
 import terminal
 import extra/term_ui as ui
 import ./app { App }
+import ./puzzle { Day }
 import ./view
+import ./week { Week }
 
 // Find the fault in a building's wiring from the echoes of a test pulse.
 data Options {
-  seed: Int?,  // play the buildings that this number stands for
+  seed: Int?,          // play the buildings that this number stands for
+  day: Day = :monday,  // start on a later, harder day
 }
 
-Options is cli.Cli { seed as "--seed N" }
+Options is cli.Cli { seed as "--seed N", day as "--day" }
 
 // How long the program has to finish after a signal such as SIGTERM.
 const time_to_stop = 5s
@@ -34,7 +37,7 @@ fn run_on_screen(edit app: App) -> ui.Ending {
 
 fn main() -> u8 {
   options = cli.read<Options>("echoes") catch e { return cli.report(e) }
-  var app = App.new(options.seed else Random.below(100_000))
+  var app = App.new(Week.new(options.seed else Random.below(week.short_seeds), options.day))
   ending = run_on_screen(edit app) catch e {
     return io.report(1, "echoes: can't use the terminal: {e}")
   }

@@ -3,12 +3,24 @@ import extra/term_ui as ui
 import extra/tui { Run }
 import ./advice
 import ./app { App }
+import ./pages
 import ./plan_view
 import ./scope_view { Flag }
 import ./styles
 
 // This runs again after every key, so the state changes only inside a handler.
 pub fn show(edit app: App) {
+  match app.page {
+    :workbench => workbench(edit app)
+    :payslip => {
+      ui.column(padding: (2, 1), () => pages.payslip(app.week))
+      if is_typed('n') { app.move_on() }
+      if is_typed('q') { ui.quit() }
+    }
+  }
+}
+
+fn workbench(edit app: App) {
   header(app)
   ui.row(height: :fixed(plan_view.rows), gap: 1, () => {
     ui.canvas(width: :fixed(plan_view.columns), (edit frame) => plan_view.draw(edit frame, app))
@@ -31,6 +43,7 @@ pub fn show(edit app: App) {
   if app.question is not none { return question_keys(edit app) }
   scope_keys(edit app)
   plan_keys(edit app)
+  if is_typed('n') { app.move_on() }
 }
 
 fn is_typed(letter: Char) -> Bool { ui.is_pressed(:char(letter)) }
@@ -69,6 +82,7 @@ fn plan_keys(edit app: App) {
 fn header(app: App) {
   ui.row(() => {
     ui.label(" Echoes in the Wiring", style: styles.title)
+    ui.label("   {app.week.today.title}, seed {app.week.seed}", style: styles.faint)
     ui.spacer()
     ui.label("Pay ${app.job.earnings()} ", style: styles.title)
   })
@@ -134,6 +148,6 @@ fn footer(app: App) {
       "{report.star_row()} Traces cost ${report.spent}. Par is ${report.par}.",
       style: styles.suspect,
     )
-    ui.label("0-{app.job.offers().size - 1} study traces  q quit", style: styles.faint)
+    ui.label("n next  0-{app.job.offers().size - 1} study traces  q quit", style: styles.faint)
   })
 }

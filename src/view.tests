@@ -1,5 +1,9 @@
 // A Session runs the view with no terminal.
 
+import ./week { Week }
+
+fn monday() -> App { App.new(Week.new(1, :monday)) }
+
 // Returns the text on the screen after these keys are typed.
 fn screen_after(edit app: App, keys: Str) -> Text {
   var session = ui.Session.new((80, 24))
@@ -9,7 +13,7 @@ fn screen_after(edit app: App, keys: Str) -> Text {
 }
 
 test "the plan shows every flat" {
-  var app = App.new(1)
+  var app = monday()
   screen = screen_after(edit app, "")
   for flat in app.job.floor().flats {
     expect screen.contains(flat.number) and screen.contains(flat.resident)
@@ -17,7 +21,7 @@ test "the plan shows every flat" {
 }
 
 test "the plan shows the cable and its sockets" {
-  var app = App.new(1)
+  var app = monday()
   rows = screen_after(edit app, "").lines().map(line => line.char_list())
   for socket in app.job.cables().spots_with(:socket) {
     at = app.job.cables().spots[socket].at
@@ -31,7 +35,7 @@ const right = "\x1b[C"
 const left = "\x1b[D"
 
 test "the arrows and letters work the scope" {
-  var app = App.new(1)
+  var app = monday()
   expect screen_after(edit app, "{right}{right}{right}{left}").contains("step 4 = 2 m")
   expect screen_after(edit app, up).contains("+200mV")
   expect screen_after(edit app, "v").contains("today minus installation day")
@@ -40,7 +44,7 @@ test "the arrows and letters work the scope" {
 }
 
 test "m flags the ruler and the suspects, and Tab points at one" {
-  var app = App.new(1)
+  var app = monday()
   expect screen_after(edit app, "").contains("[0]")
   screen = screen_after(edit app, "v]m\t")
   expect screen.contains("─M─") and screen.contains("[?]")
@@ -49,7 +53,7 @@ test "m flags the ruler and the suspects, and Tab points at one" {
 }
 
 test "a trace is bought only after y, and looking again is free and shows the same" {
-  var app = App.new(1)
+  var app = monday()
   price = app.job.offers()[1].price
   expect screen_after(edit app, "1").contains("Test from socket 1 for ${price}?")
   expect screen_after(edit app, "2vmn").contains("Cabinet: both days") and app.job.earnings() == 400
@@ -60,12 +64,12 @@ test "a trace is bought only after y, and looking again is free and shows the sa
 }
 
 test "a number that no socket has does nothing" {
-  var app = App.new(1)
+  var app = monday()
   expect screen_after(edit app, "") == screen_after(edit app, "9y")
 }
 
 test "a job can be won with the keys" {
-  var app = App.new(1)
+  var app = monday()
   expect screen_after(edit app, "v]m1y]m2y]m").contains("One wall fits your marks")
   expect screen_after(edit app, "\t\r").contains("A mistake costs $150.")
   expect not app.job.is_over()
@@ -75,7 +79,7 @@ test "a job can be won with the keys" {
 }
 
 test "two wrong walls lose the job, and show where the fault was" {
-  var app = App.new(1)
+  var app = monday()
   expect screen_after(edit app, "\r").contains("The fault is in plain cable")
   first = screen_after(edit app, "wa\ry")
   expect first.contains("one more try") and first.contains("[#]") and first.contains("Pay $250")
@@ -86,4 +90,20 @@ test "two wrong walls lose the job, and show where the fault was" {
   last = screen_after(edit app, "y")
   expect last.contains("The short was at the X.") and last.contains("Pay $0")
   expect last.count("X") == 3
+}
+
+test "n goes on to Tuesday" {
+  var app = monday()
+  expect screen_after(edit app, "n").contains("Monday, seed 1")
+  expect screen_after(edit app, "wa\rya\ryn").contains("Tuesday, seed 1")
+}
+
+test "Friday ends with the payslip" {
+  var app = App.new(Week.new(1, :friday))
+  _ = screen_after(edit app, "v{up.repeat(8)}]m")
+  while not app.job.is_over() { _ = screen_after(edit app, "\t\ry") }
+  earnings = app.job.earnings()
+  screen = screen_after(edit app, "n")
+  expect screen.contains("Friday") and screen.contains("You earned ${earnings}, and")
+  expect screen_after(edit app, "n").contains("Monday")
 }
