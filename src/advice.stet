@@ -58,6 +58,7 @@ fn wording(app: App, question: Question) -> Text {
       cost = if app.job.wrong_walls.is_empty() { "costs ${job.plastering}" } else { "ends the job" }
       "Open this wall ({place})? A mistake {cost}."
     }
+    :quit => "Quit? The week isn't saved."
   }
 }
 

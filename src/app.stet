@@ -6,13 +6,13 @@ import ./scope { Metres, Scope }
 import ./week { Week }
 import ./wiring { SpotId }
 
-// Anything that costs money waits for a yes.
-pub type Question = buy(Size) | open(SpotId)
+// Anything that can't be undone waits for a yes.
+pub type Question = buy(Size) | open(SpotId) | quit
 
 // What came of the last key, if it needs saying.
 pub type Notice = refused(Refusal) | wrong_wall
 
-pub type Page = workbench | payslip
+pub type Page = workbench | help | payslip
 
 pub type App {
   pub readonly week: Week,
@@ -27,6 +27,7 @@ pub type App {
   pub readonly pointer: Point,
   pub readonly question: Question? = none,
   pub notice: Notice? = none,
+  pub readonly wants_to_quit: Bool = false,
 }
 
 pub fn App.new(take week: Week) -> App {
@@ -48,6 +49,9 @@ pub fn App.move_on(edit self) {
   @week.next_day()
   self = App.new(@week)
 }
+
+pub fn App.open_help(edit self) { @page = :help }
+pub fn App.close_help(edit self) { @page = :workbench }
 
 pub fn App.reading(self) -> read TestPoint { @reading_from(@selected) }
 
@@ -79,6 +83,8 @@ pub fn App.ask_to_open(edit self) {
   }
 }
 
+pub fn App.ask_to_quit(edit self) { @question = :quit }
+
 pub fn App.decline(edit self) { @question = none }
 
 pub fn App.confirm(edit self) {
@@ -95,6 +101,7 @@ pub fn App.confirm(edit self) {
 
       if not @job.is_over() { @notice = :wrong_wall }
     }
+    :quit => @wants_to_quit = true
   }
 }
 

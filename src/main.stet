@@ -38,6 +38,7 @@ fn run_on_screen(edit app: App) -> ui.Ending {
 fn main() -> u8 {
   options = cli.read<Options>("echoes") catch e { return cli.report(e) }
   var app = App.new(Week.new(options.seed else Random.below(week.short_seeds), options.day))
+  app.open_help()
   ending = run_on_screen(edit app) catch e {
     return io.report(1, "echoes: can't use the terminal: {e}")
   }

@@ -12,6 +12,14 @@ import ./styles
 pub fn show(edit app: App) {
   match app.page {
     :workbench => workbench(edit app)
+    :help => {
+      ui.column(padding: (1, 0), () => pages.help())
+      if ui.is_pressed(:enter) or ui.is_pressed(:escape) or is_typed('?') { app.close_help() }
+      if is_typed('q') {
+        app.close_help()
+        app.ask_to_quit()
+      }
+    }
     :payslip => {
       ui.column(padding: (2, 1), () => pages.payslip(app.week))
       if is_typed('n') { app.move_on() }
@@ -39,17 +47,22 @@ fn workbench(edit app: App) {
     false
   })
 
-  if is_typed('q') { ui.quit() }
   if app.question is not none { return question_keys(edit app) }
   scope_keys(edit app)
   plan_keys(edit app)
   if is_typed('n') { app.move_on() }
+  if is_typed('?') { app.open_help() }
+  if is_typed('q') { app.ask_to_quit() }
 }
 
 fn is_typed(letter: Char) -> Bool { ui.is_pressed(:char(letter)) }
 
 fn question_keys(edit app: App) {
-  if is_typed('y') { app.confirm() }
+  if is_typed('y') {
+    app.confirm()
+    if app.wants_to_quit { ui.quit() }
+  }
+
   if is_typed('n') or ui.is_pressed(:escape) { app.decline() }
 }
 
@@ -139,7 +152,7 @@ fn oscilloscope(app: App) {
 
 fn footer(app: App) {
   report = app.job.report() else {
-    keys = "←→[] cursor  ↑↓ gain  +- zoom  v view  m mark  Tab point  Enter open  q quit"
+    keys = "←→[] cursor  ↑↓ gain  +- zoom  v view  m mark  Tab point  Enter open  ? help"
     return ui.label(keys, style: styles.faint)
   }
 

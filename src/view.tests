@@ -107,3 +107,19 @@ test "Friday ends with the payslip" {
   expect screen.contains("Friday") and screen.contains("You earned ${earnings}, and")
   expect screen_after(edit app, "n").contains("Monday")
 }
+
+test "the help fits the screen, and leaves the job as it was" {
+  var app = monday()
+  before = screen_after(edit app, "v]m")
+  help = screen_after(edit app, "?m1")
+  expect help.contains("Press Enter to get to work.") and not help.contains("…")
+  expect screen_after(edit app, "\r") == before
+}
+
+test "q asks before it quits, since it's next to the pointer's keys" {
+  var app = monday()
+  expect screen_after(edit app, "q").contains("Quit?")
+  expect not screen_after(edit app, "n").contains("Quit?") and not app.wants_to_quit
+  _ = screen_after(edit app, "qy")
+  expect app.wants_to_quit
+}
