@@ -7,14 +7,16 @@ import ./installer
 import ./wiring { SpotId, Wiring }
 
 // Of the floor's `sockets`, the player can get at those that are `recorded`, which have a trace
-// from installation day, and those that are `unrecorded`. The cabinet's trace leaves `suspects` or
-// more.
-pub table Day | title: Str  | sockets: Size | recorded: Size | unrecorded: Size | suspects: Size {
-  monday      | "Monday"    | 4             | 2              | 0                | 2
-  tuesday     | "Tuesday"   | 6             | 3              | 0                | 3
-  wednesday   | "Wednesday" | 8             | 3              | 1                | 4
-  thursday    | "Thursday"  | 9             | 4              | 1                | 5
-  friday      | "Friday"    | 10            | 3              | 2                | 6
+// from installation day, and those that are `unrecorded`. The cabinet's trace leaves at least
+// `suspects`, and the fault is at least `depth` metres from it, since a deeper echo is fainter and
+// more crowded.
+pub table Day | title: Str | sockets: Size | recorded: Size | unrecorded: Size | suspects: Size
+    | depth: Size {
+  monday    | "Monday"    | 4  | 2 | 0 | 2 | 6
+  tuesday   | "Tuesday"   | 6  | 3 | 0 | 3 | 10
+  wednesday | "Wednesday" | 8  | 3 | 1 | 4 | 13
+  thursday  | "Thursday"  | 9  | 4 | 1 | 5 | 15
+  friday    | "Friday"    | 10 | 3 | 2 | 5 | 19
 }
 
 pub const trace_steps = 256
@@ -73,6 +75,7 @@ fn propose(edit rng: Rng, day: Day) -> Puzzle? {
   cables = try installer.install(edit rng, floor, day.sockets)
   spot = try rng.choice(cables.spots_with(:cable))
   fault = Fault { spot, damage: if rng.chance(0.5) { :broken } else { :shorted } }
+  if cables.distances_from(wiring.cabinet)[spot] < day.depth { return none }
   if suspects_from_cabinet(cables, spot).size < day.suspects { return none }
 
   test_points = choose_test_points(edit rng, cables, fault, day)

@@ -14,6 +14,8 @@ test "each day has its sockets, and a fault in plain cable" (seed: Int, day: Day
 
   first = puzzle.test_points[0]
   expect first.spot == wiring.cabinet and first.price == 0 and first.installed is not none
+  expect first.distances[puzzle.fault.spot] >= day.depth
+  expect suspects_from_cabinet(puzzle.cables, puzzle.fault.spot).size >= day.suspects
   for point in puzzle.test_points {
     setup = Setup { tester: point.spot, fault: puzzle.fault }
     expect point.today == echo.record(puzzle.cables, setup, trace_steps)
