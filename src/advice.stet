@@ -74,6 +74,6 @@ fn hint(app: App) -> Text {
   match app.suspects().size {
     0 => "No wall fits your marks. Raise the gain: is there an earlier, fainter change?"
     1 => "One wall fits your marks. Tab points at it, and Enter opens it."
-    count => "{count} walls fit. Press the number of a socket that's nearer to some than to others."
+    count => "{count} walls fit. Which socket would best tell them apart? Press its number."
   }
 }
