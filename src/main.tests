@@ -35,3 +35,11 @@ test "it says so if there's no terminal" {
   Terminal.attached = false
   expect main() == 1 and Log.lines.any(line => line.contains("can't use the terminal"))
 }
+
+test "the options choose the building and the day" {
+  run_as_written()
+  Env.arguments = ["--seed", "42", "--day", "tuesday"]
+  Stdin.after(1s, "\r")
+  Stdin.after(2s, "qy")
+  expect main() == 0 and Stdout.out.contains("Tuesday, seed 42")
+}

@@ -1,5 +1,6 @@
 // A Session runs the view with no terminal.
 
+import ./puzzle
 import ./week { Week }
 
 fn monday() -> App { App.new(Week.new(1, :monday)) }
@@ -122,4 +123,58 @@ test "q asks before it quits, since it's next to the pointer's keys" {
   expect not screen_after(edit app, "n").contains("Quit?") and not app.wants_to_quit
   _ = screen_after(edit app, "qy")
   expect app.wants_to_quit
+}
+
+// Random keys would seldom get as far as a purchase or a wall, so some of these are sequences.
+const moves: List<Text> = [
+  up,
+  left,
+  right,
+  "\x1b[B",
+  "\x1b[H",
+  "[",
+  "]",
+  "+",
+  "-",
+  "v",
+  "m",
+  "w",
+  "a",
+  "s",
+  "d",
+  "\t",
+  "\r",
+  "y",
+  "n",
+  "?",
+  "0",
+  "1",
+  "1y",
+  "2y",
+  "3y",
+  "4y",
+  "5y",
+  "9",
+  "]m",
+  "v]m\t",
+  "\t\ry",
+  "\ry",
+]
+
+test "no keys break the game, cut a line short or show the fault early" (
+  seed: u8,
+  choices: List<u8>,
+) {
+  var app = App.new(Week.new(seed, each(puzzle.Day.monday, :wednesday)))
+  for choice in choices {
+    screen = screen_after(edit app, moves[choice % moves.size])
+    expect not screen.contains("…")
+    expect app.job.is_over() or not screen.contains("X")
+  }
+}
+
+test "a screen of any size can be drawn" (columns: u8, rows: u8) {
+  var app = monday(), session = ui.Session.new((Int(columns), Int(rows)))
+  session.send_keys(each("v]m", "?"))
+  _ = session.render((edit provider) => with ui.View = edit provider { show(edit app) })
 }

@@ -1,6 +1,6 @@
-// Types into the built program, PROGRAM, on a terminal of its own, and checks what it draws.
-//
-// Keep this to starting, a key or two and quitting. Test whole screens with a ui.Session.
+// Plays a whole week on the built program, PROGRAM, going only by what its screen shows.
+// The program picks the seed, since every week can be won this way. A failure prints the screen,
+// which has the seed at its top.
 import exec
 import net
 import settings
@@ -15,6 +15,19 @@ fn wait_for(terminal: net.Conn, edit screen: tui.Pane, text: Str) {
   }
 }
 
+// Turns to the difference at full gain, marks the first change in every trace that has a record,
+// and opens the wall that's left.
+fn winning_keys(screen: Str) -> Text {
+  var keys = "v" + "\x1b[A".repeat(9) + "]m"
+
+  // The sockets are listed below the header and the cabinet, and a price with a * has no record.
+  for row, line in screen.lines()[2..7] {
+    if line.contains("$") and not line.contains("*") { keys.add("{row + 1}y]m") }
+  }
+
+  keys + "\t\ry"
+}
+
 fn main() {
   program = settings.program("PROGRAM") else panic("PROGRAM isn't set")
   options = exec.Start {
@@ -25,12 +38,22 @@ fn main() {
     input_permit: exec.any_input(),
   }
 
-  // To pass arguments, write "{program} ARG" in place of `program`.
   :started(child) = exec.start(program, options) else panic("it didn't start")
   terminal = Exec.stream(child, :input) else panic("it has no terminal")
   var screen = tui.Pane.new(80, 24, 0)
   wait_for(terminal, edit screen, "Press Enter to get to work.")
-  terminal.add("\rqy".bytes)
+  terminal.add("\r".bytes)
+  for day in ["Monday", "Tuesday", "Wednesday", "Thursday", "Friday"] {
+    wait_for(terminal, edit screen, "{day}, seed")
+    wait_for(terminal, edit screen, "? help")  // The last row, so the whole frame has arrived.
+    terminal.add(winning_keys(screen.frame(0).text()).bytes)
+    wait_for(terminal, edit screen, "You found the")
+    wait_for(terminal, edit screen, "n next")
+    terminal.add("n".bytes)
+  }
+
+  wait_for(terminal, edit screen, "of 15 stars")
+  terminal.add("q".bytes)
 
   // Read to the end, since it can't end while the terminal's buffer is full.
   while tasks.limit_waits(10s, () => terminal.next()) is not none {}
