@@ -16,4 +16,18 @@
 4. Repeating a test gives the same trace, and I never pay for it twice.
 5. I can always afford every trace, and I never end a job in debt.
 6. I win by opening the fault's spot, and in no other way.
-7. Nothing but the traces gives the fault away before the job is over.
+7. Until the job is over, I'm never shown the fault, or a trace that I haven't bought.
+
+## Other rules
+- There's one fault, in plain cable. The cabinet, sockets and junctions can't be opened, and trying
+  is free. The spot has to be right to the metre.
+- The plan is accurate, and the fault is all that has changed since installation day.
+- A socket reflects half of a wave, and the cabinet and the tester none. Cable loses nothing.
+- A trace has 256 time steps, and leaves out the pulse itself.
+- The fault's echo is at least 0.5 mV, of a 1 V pulse, on every socket that has an installation trace.
+- The cabinet's trace alone always leaves two or more walls at the fault's distance. Later days have
+  more sockets, more such walls and a deeper fault.
+- A repair after a wrong wall earns one star, and one that's over par earns two. Par is shown only
+  after the job, when every trace is free to study.
+- Buying, opening and quitting a job each wait for `y`. Ctrl-C quits at once. Nothing is saved.
+- After Friday's payslip comes a new week, whose seed follows from the last one's.

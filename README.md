@@ -1,3 +1,99 @@
 # Echoes in the Wiring
 
-A fault-finding game for the terminal. SPEC.md describes it.
+A fault-finding game for the terminal. The fourth floor has lost its connection, and the residents
+would like their walls left intact. Study the echoes of a test pulse, compare them with
+installation day's, buy a few traces from other sockets, and choose which wall to open.
+
+```
+ Echoes in the Wiring   Monday, seed 1                                 Pay $400
+ ┌───────────┏━━━━━━━?━━━━━1─┬─────────┬─────────────┐  0 cabinet      M 15 m
+ │ 4A        ┃ 4B            │ 4C      │ 4D          │  1 4B Rossi        $30
+ │ Eriksen   ┃ Rossi         │ Costa   │ Haddad      │  2 4C Costa        $40
+ ┏━━━━━━━━━━━┻━━━━━┳━━━━━━━┳━━━━━━━━━2─┴─────────────┤
+ ?                 ┃      [0]                        │
+ ┃───────────┬─────┗━━━━━o─┬───────────┬─────────────┤
+ ┃ 4E        │ 4F          │ 4G        │ 4H          │
+ ┃ Mbeki     │ Kowal       │ Dubois    │ Tanaka      │
+ ┗━━━━━━━o───┴─────────────┴───────────┴─────────────┘  [ ] is 0 m from 0
+Cabinet: today minus installation day
+ +200mV                ┊
+                       ┊
+                       ┊
+                       ┊                          ⡀    ⡀  ⡀
+      0 ⠉⠉⠉⠉⠉⠉⠉⠉⠉⠉⠉⠉⠉⠉⠉⡏⠉⠉⠋⠋⡏⠉⡏⡏⠉⡏⠋⡏⡏⠏⡏⠉⠏⡏⠏⡏⠉⠋⠏⠉⠉⠉⠉⠉⠉⠉⠉⠉⠉⠉⠉⠉⠉⠉⠉⠉⠉⠉⠉⠉⠉⠉⠉⠉⠉⠉⠉⠉⠉⠉⠉⠉
+                       ⡇    ⡇  ⠃ ⡇ ⠁⠁ ⡇  ⠁
+                       ┊    ⠃    ⠃
+ -200mV                ┊
+        ┬─────────┬────M────┬─────────┬─────────┬─────────┬─────────┬─────────┬─
+ metres 0         10        20        30        40        50        60        70
+step 30 = 15 m   today -43.29   installed +44.51   change -87.79 mV
+2 walls fit. Press the number of a socket that's nearer to some than to others.
+←→[] cursor  ↑↓ gain  +- zoom  v view  m mark  Tab point  Enter open  ? help
+```
+
+## Running it
+
+It's written in Stet, and wants a terminal of at least 80 by 24 whose font has braille.
+
+    stet build
+    tmp/main                           # a new week of five jobs
+    tmp/main --seed 7 --day friday     # the same building every time, on the hardest day
+
+## Playing
+
+A pulse travels one metre in each time step. A break reflects it upward and a short downward, but
+sockets and junctions echo too, and every echo rattles around the branches again.
+
+1. Find the **first** echo that has changed since installation day. It may be faint, so raise the
+   gain. As the cursor moves, the plan lights up every spot at that distance.
+2. Mark it. Each wall that fits your marks gets a `?`.
+3. Choose a socket that tells those walls apart, buy its trace, and mark its first change too.
+4. Open the wall that's left.
+
+| Key | Does | Key | Does |
+|-|-|-|-|
+| ← → | move the cursor a metre | 0 to 5 | buy or show a trace. 0 is the cabinet |
+| [ ] | jump from echo to echo | m | mark, or remove the mark |
+| Home | go back to the start | Tab | point at the next `?` |
+| ↑ ↓ | gain | w a s d | move the pointer on the plan |
+| + - | zoom | Enter | open the wall at the pointer |
+| v | overlay, difference or today | n, ?, q | next job, help, quit |
+
+To try it, run `tmp/main --seed 1` and press Enter, then `v ] m`, `1 y ] m`, Tab, Enter and `y`.
+
+A job pays $400, less the traces. A wrong wall costs $150, and a second one ends the job. You get
+three stars for intact walls if you keep to par, which is what the best choice of sockets costs with
+the worst luck. To beat par, notice which old echoes have vanished, or read one of the cheap sockets
+marked `*`, which have no trace from installation day. Nobody is home at the sockets drawn as `o`.
+
+## What's proved, and what's tested
+
+Proved:
+- Every echo in a trace has a path of exactly that many metres, from the tester and back, which
+  doesn't pass the fault or turn around on sound, unbranched cable.
+- A job's traces are those that a new test would give, and a test depends on nothing but the wiring,
+  the fault and the socket.
+- A job gives out a trace only once it's bought or the job is over, and charges for it once.
+- Pay is above $0 unless you've opened two wrong walls, whatever you buy.
+- Opening a wall wins exactly when it's the fault's. The job reveals the fault only when it's over.
+
+Checked on every building, which is drawn again if it fails:
+- Every other spot is at a different distance than the fault from some socket that has an
+  installation trace. It's proved that no puzzle skips this check. The distances are only tested.
+- On each of those sockets, the first change is at twice the fault's distance, and large enough to see.
+
+Only tested:
+- The echoes' heights and directions, against a model that adds up every path by itself.
+- That a fair building is always found, and that marking each first change leaves just the fault.
+- Par, stars, the screen and the keys. test/run.stet plays a whole week on the built program.
+
+## The code
+
+| In src/ | |
+|-|-|
+| floor, wiring, installer | the walls, the tree of cable, and laying one in the other |
+| echo | the pulse and its echoes |
+| puzzle, par | setting a fair fault, and the cost of finding it |
+| job, week | buying, opening and pay |
+| app, scope | the player's marks, pointer and knobs |
+| view, plan_view, scope_view, advice, pages, styles | the screen and the keys |
