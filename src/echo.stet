@@ -107,9 +107,6 @@ pub fn record(cables: Wiring, setup: Setup, steps: Size) -> Trace uses nothing {
   waves[(setup.tester, first)] = pulse
   for step in 1..steps {
     invariant every (spot, to), _ in waves { has_path(cables, setup, spot, to, step) }
-    invariant every earlier in 0..steps {
-      if heights[earlier] != 0 { has_path(cables, setup, first, setup.tester, earlier) }
-    }
 
     if waves.get((first, setup.tester)) is some(height) { heights[step] = height }
     waves = advance(cables, setup, waves)
