@@ -30,44 +30,41 @@ test "a branch adds repeats" {
   expect echoes(samples.crossed(), 0, none, 11) == [(4, -500), (8, 125), (10, 125)]
 }
 
-// The model: follows each path by itself, in volts, and adds those that reach the tester to
-// `volts`.
-fn follow(
-  cables: Wiring,
-  setup: Setup,
-  from: SpotId,
-  spot: SpotId,
-  step: Int,
-  height: F64,
-  edit volts: List<F64>,
-) {
-  if step >= volts.size or height == 0.0 { return }
-  if spot == setup.tester {
-    volts[step] += height
-    return
-  }
+// The end of one path through the wiring, with its height in volts.
+data Walker { from: SpotId, spot: SpotId, height: F64 }
 
-  neighbors = cables.spots[spot].neighbors
+fn Walker.next_steps(self, cables: Wiring, setup: Setup) -> List<Walker> {
+  if @spot == setup.tester { return [] }
+  neighbors = cables.spots[@spot].neighbors
   var onward = 2.0 / F64(neighbors.size), back = onward - 1.0
   if neighbors.size == 1 {
-    back = if spot == 0 { 0.0 } else { 0.5 }
+    back = if @spot == 0 { 0.0 } else { 0.5 }
   }
 
-  if setup.fault is some(fault) and fault.spot == spot {
+  if setup.fault is some(fault) and fault.spot == @spot {
     (onward, back) = (0.0, if fault.damage is :broken { 1.0 } else { -1.0 })
   }
 
-  for to in neighbors {
-    follow(
-      cables,
-      setup,
-      spot,
-      to,
-      step + 1,
-      height * if to == from { back } else { onward },
-      edit volts,
-    )
+  neighbors
+    .map(to => Walker {
+      from: @spot,
+      spot: to,
+      height: @height * if to == @from { back } else { onward },
+    })
+    .filter(walker => walker.height != 0.0)
+}
+
+// The model: follows each path by itself, and adds up those that reach the tester at each step.
+// Paths can double at every step, so it stops early if there are too many.
+fn sum_of_paths(cables: Wiring, setup: Setup) -> List<F64> {
+  first = Walker { from: setup.tester, spot: cables.spots[setup.tester].neighbors[0], height: 1.0 }
+  var volts: List<F64> = [0.0], walkers: List<Walker> = [first]
+  while volts.size < 64 and walkers.size <= 20_000 {
+    volts.push(walkers.sum(walker => if walker.spot == setup.tester { walker.height } else { 0.0 }))
+    walkers = walkers.flat_map(walker => walker.next_steps(cables, setup))
   }
+
+  volts
 }
 
 // Returns some wiring, a socket or its cabinet, and a spot of plain cable.
@@ -82,17 +79,22 @@ fn any_wiring(seed: u32) -> (Wiring, SpotId, SpotId) {
   }
 }
 
-test "a trace is the sum of every path through the wiring" (seed: u32, damage: Damage?) {
+fn expect_sum_of_paths(seed: u32, damage: Damage?) {
   (cables, tester, spot) = any_wiring(seed)
   setup = Setup { tester, fault: damage.map(kind => Fault { spot, damage: kind }) }
-  var volts = List.filled(64, 0.0)
-  follow(cables, setup, tester, cables.spots[tester].neighbors[0], 1, 1.0, edit volts)
+  volts = sum_of_paths(cables, setup)
 
   // Each junction rounds to the nanovolt.
-  for step, height in record(cables, setup, 64) {
+  for step, height in record(cables, setup, volts.size) {
     expect (F64(height) - volts[step] * 1e9).abs() < 50.0
   }
 }
+
+test "a trace is the sum of every path through the wiring" (seed: u32, damage: Damage?) {
+  expect_sum_of_paths(seed, damage)
+}
+
+test "so is that of a building with a great many paths" { expect_sum_of_paths(393792394, :shorted) }
 
 test "a fault first shows at twice its distance, up for a break and down for a short" (
   seed: u32,

@@ -125,6 +125,8 @@ test "q asks before it quits, since it's next to the pointer's keys" {
   expect app.wants_to_quit
 }
 
+type Choices = List<u8> where it.size <= 40
+
 // Random keys would seldom get as far as a purchase or a wall, so some of these are sequences.
 const moves: List<Text> = [
   up,
@@ -163,7 +165,7 @@ const moves: List<Text> = [
 
 test "no keys break the game, cut a line short or show the fault early" (
   seed: u8,
-  choices: List<u8>,
+  choices: Choices,
 ) {
   var app = App.new(Week.new(seed, each(puzzle.Day.monday, :wednesday)))
   for choice in choices {
