@@ -1,6 +1,6 @@
 // Draws a trace in braille, which has two dots across and four down in each cell.
 import extra/tui { Frame, Style }
-import ./puzzle { TestPoint, trace_steps }
+import ./puzzle { TestPoint }
 import ./scope { Scope, last_metre }
 import ./styles
 
@@ -14,10 +14,12 @@ const blank_braille = 0x2800
 // The part of the trace that's on the screen. `scrolled` columns are off to its left.
 type Window { scrolled: Int, dots_per_metre: Int, columns: Size, rows: Size }
 
-// Keeps the cursor in the middle, except near the ends of the trace.
-fn Window.new(scope: Scope, columns: Size, rows: Size) -> Window {
+// Keeps the cursor in the middle, except near the ends of the trace. It's no wider than the trace.
+fn Window.new(scope: Scope, room: Size, rows: Size) -> Window {
   dots_per_metre = scope.dots_per_metre()
-  furthest = max((last_metre + 1) * dots_per_metre / 2 - columns, 0)
+  trace_columns = (last_metre + 1) * dots_per_metre / 2
+  columns = min(room, trace_columns)
+  furthest = trace_columns - columns
   scrolled = (scope.cursor * dots_per_metre / 2 - columns / 2).clamp(0, furthest)
   Window { scrolled, dots_per_metre, columns, rows }
 }
@@ -71,7 +73,6 @@ fn draw_cell(
   var front = 0, back = 0
   for side in 0..2 {
     step = (2 * (window.scrolled + column) + side) * 2 / window.dots_per_metre
-    if step >= trace_steps { continue }
     (front_height, back_height) = scope.heights(point, step)
     front |= bar_bits(side, baseline - 4 * row, scope.dots(front_height, baseline - 1))
     back |= bar_bits(side, baseline - 4 * row, scope.dots(back_height, baseline - 1))

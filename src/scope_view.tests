@@ -1,3 +1,5 @@
+import ./puzzle { trace_steps }
+
 // Has an echo on both days at 2 m, a new one downward at 5 m, and one that's gone at 8 m.
 fn sample_point() -> TestPoint {
   var today = List.filled(trace_steps, 0), installed = List.filled(trace_steps, 0)
@@ -52,4 +54,8 @@ test "a plot one column wide follows the cursor" {
   var knobs = Scope.new()
   knobs.move_cursor_to(1)
   expect drawn(knobs, (9, 3)).text().contains("▲")
+}
+
+test "on a wide screen, the ruler ends where the trace does" {
+  expect drawn(Scope.new(), (200, 6)).text().lines()[4].trim().char_count() == 128
 }
