@@ -1,3 +1,4 @@
+import ./cells { Cell }
 import ./puzzle { trace_steps }
 
 // Has an echo on both days at 2 m, a new one downward at 5 m, and one that's gone at 8 m.
@@ -58,4 +59,76 @@ test "a plot one column wide follows the cursor" {
 
 test "on a wide screen, the ruler ends where the trace does" {
   expect drawn(Scope.new(), (200, 6)).text().lines()[4].trim().char_count() == 128
+}
+
+// `zoom` is the number of clicks from where the knob starts.
+fn knobs_at(metres: Int, zoom: Int) -> Scope {
+  var knobs = Scope.new()
+  knobs.move_cursor_to(metres)
+  knobs.turn_zoom(zoom)
+  knobs
+}
+
+// Has just one echo, which is new and reaches the edge of the plot.
+fn lone_echo(metres: Int, sign: Int) -> TestPoint {
+  var today = List.filled(trace_steps, 0)
+  today[2 * metres] = sign * 500_000_000
+  TestPoint { spot: 0, price: 0, distances: [], today, installed: List.filled(trace_steps, 0) }
+}
+
+fn columns_where(row: [Cell], matches: fn(Char) -> Bool) -> List<Int> {
+  List.filled_by(row.size, column => Int(column)).filter(column => matches(row[column].glyph))
+}
+
+fn is_braille(glyph: Char) -> Bool { glyph is '⠁'..='⣿' }
+
+test "a scrolled trace keeps its echoes and flags over their distances" {
+  var frame = Frame.new((29, 6))
+  draw(edit frame, knobs_at(65, 0), lone_echo(70, 1), [Flag { metres: 58, symbol: "M" }])
+  expect frame.text().lines().map(line => line.trim_end()) == [
+    " +500mV           ┊    ⡆",
+    "                  ┊    ⡇",
+    "      0 ⠉⠉⠉⠉⠉⠉⠉⠉⠉⠉⠉⠉⠉⠉⠉⠉⠉⠉⠉⠉⠉",
+    " -500mV           ┊",
+    "        ───M─┬────▲────┬─────",
+    " metres      60        70",
+  ]
+}
+
+test "at every distance and zoom, an echo stands over the cursor that measures it" {
+  (zoom, sign) = (each(-1..=2), each(1, -1))
+  for metres in 0..=127 {
+    var frame = Frame.new((40, 6))
+    draw(edit frame, knobs_at(metres, zoom), lone_echo(metres, sign), [])
+    rows = cells.of(frame)
+    cursor = columns_where(rows[4], glyph => glyph == '▲')[0]
+    (tip, far_side) = if sign > 0 { (0, 3) } else { (3, 0) }
+
+    // At full zoom, a time step is two columns wide.
+    covered: List<Int> = if zoom == 2 { [cursor, cursor + 1] } else { [cursor] }
+    expect columns_where(rows[tip], is_braille) == covered
+    expect columns_where(rows[far_side], is_braille).is_empty()
+  }
+}
+
+test "at every distance and zoom, the ruler's numbers agree with the cursor" {
+  (zoom, columns_in_ten_metres) = each((-1, 5), (0, 10), (1, 20), (2, 40))
+  for metres in 0..=127 {
+    rows = cells.of(drawn(knobs_at(metres, zoom), (60, 3)))
+    cursor = columns_where(rows[1], glyph => glyph == '▲')[0]
+    digits = columns_where(rows[2], glyph => glyph.is_digit())
+    starts = digits.filter(column => not digits.has(column - 1))
+    line = rows[2].map(cell => "{cell.glyph}").join("")
+    numbers = line.words().filter_map(word => word.to_int())
+    expect numbers.size >= 2 and starts.all(column => rows[1][column].glyph is '┬' | '▲')
+    zero = cursor - metres * columns_in_ten_metres / 10
+    expect starts == numbers.map(number => zero + number * columns_in_ten_metres / 10)
+  }
+}
+
+test "the readout's change is today less installation day, rounded to a hundredth" {
+  var point = sample_point()
+  point.today[16] = 100_005_000
+  expect readout(knobs_at(8, 0), point)
+    == "step 16 = 8 m   today +100.01   installed +222.22   change -122.22 mV"
 }
