@@ -53,6 +53,46 @@ test "m flags the ruler and the suspects, and Tab points at one" {
   expect screen_after(edit app, "d").contains("[?]")
 }
 
+test "the screen in README.md is what the game shows" {
+  var app = monday()
+  expect screen_after(edit app, "v{up}]m").lines().map(line => line.trim_end()) == [
+    " Echoes in the Wiring   Monday, seed 1                                 Pay $400",
+    " ┌───────────┏━━━━━━━?━━━━━1─┬─────────┬─────────────┐  0 cabinet      M 15 m",
+    " │ 4A        ┃ 4B            │ 4C      │ 4D          │  1 4B Rossi        $30",
+    " │ Eriksen   ┃ Rossi         │ Costa   │ Haddad      │  2 4C Costa        $40",
+    " ┏━━━━━━━━━━━┻━━━━━┳━━━━━━━┳━━━━━━━━━2─┴─────────────┤",
+    " ?                 ┃      [0]                        │",
+    " ┃───────────┬─────┗━━━━━o─┬───────────┬─────────────┤",
+    " ┃ 4E        │ 4F          │ 4G        │ 4H          │",
+    " ┃ Mbeki     │ Kowal       │ Dubois    │ Tanaka      │",
+    " ┗━━━━━━━o───┴─────────────┴───────────┴─────────────┘  [ ] is 0 m from 0",
+    "Cabinet: today minus installation day",
+    " +200mV                ┊",
+    "                       ┊",
+    "                       ┊",
+    "                       ┊                          ⡀    ⡀  ⡀",
+    "      0 ⠉⠉⠉⠉⠉⠉⠉⠉⠉⠉⠉⠉⠉⠉⠉⡏⠉⠉⠋⠋⡏⠉⡏⡏⠉⡏⠋⡏⡏⠏⡏⠉⠏⡏⠏⡏⠉⠋⠏⠉⠉⠉⠉⠉⠉⠉⠉⠉⠉⠉⠉⠉⠉⠉⠉⠉⠉⠉⠉⠉⠉⠉⠉⠉⠉⠉⠉⠉⠉⠉⠉⠉",
+    "                       ⡇    ⡇  ⠃ ⡇ ⠁⠁ ⡇  ⠁",
+    "                       ┊    ⠃    ⠃",
+    " -200mV                ┊",
+    "        ┬─────────┬────M────┬─────────┬─────────┬─────────┬─────────┬─────────┬─",
+    " metres 0         10        20        30        40        50        60        70",
+    "step 30 = 15 m   today -43.29   installed +44.51   change -87.79 mV",
+    "2 walls fit. Which socket would best tell them apart? Press its number.",
+    "←→[] cursor  ↑↓ gain  +- zoom  v view  m mark  Tab point  Enter open  ? help",
+  ]
+}
+
+// These distances were counted on that screen's plan.
+test "the pointer's distance is along the cable, from the socket whose trace is shown" {
+  var app = monday()
+  expect screen_after(edit app, "").contains("[ ] is 0 m from 0")
+  expect screen_after(edit app, "waaaass").contains("[ ] is 7 m from 0")
+  expect screen_after(edit app, "2y").contains("[ ] is 11 m from 2")
+  expect screen_after(edit app, "1y").contains("[ ] is 15 m from 1")
+  expect not screen_after(edit app, "s").contains("[ ] is")
+}
+
 test "a trace is bought only after y, and looking again is free and shows the same" {
   var app = monday()
   price = app.job.offers()[1].price

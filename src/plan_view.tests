@@ -1,0 +1,131 @@
+// These tests read the plan back from its glyphs, and don't use the tables that draw it.
+import ./cells { Cell }
+import ./puzzle { Day }
+import ./week { Week }
+
+fn drawn(app: App) -> List<List<Cell>> {
+  var frame = Frame.new((columns, rows))
+  draw(edit frame, app)
+  cells.of(frame)
+}
+
+// Returns the directions that a glyph's lines point in.
+table arms(glyph: Char) -> List<Direction> {
+  '┃' or '│' => [:north, :south]
+  '━' or '─' => [:east, :west]
+  '┗' or '└' => [:north, :east]
+  '┏' or '┌' => [:east, :south]
+  '┓' or '┐' => [:south, :west]
+  '┛' or '┘' => [:north, :west]
+  '┣' or '├' => [:north, :east, :south]
+  '┳' or '┬' => [:east, :south, :west]
+  '┫' or '┤' => [:north, :south, :west]
+  '┻' or '┴' => [:north, :east, :west]
+  '╋' or '┼' => [:north, :east, :south, :west]
+  else       => []
+}
+
+const heavy_lines = "┃━┗┏┓┛┣┳┫┻╋".char_list()
+
+fn expect_true_glyph(app: App, at: Point, glyph: Char) {
+  (cables, floor) = (app.job.cables(), app.job.floor())
+  spot = cables.spot_at(at) else {
+    walls = Direction.all.filter(way => floor.has_wall(at) and floor.has_wall(at.toward(way)))
+    expect not heavy_lines.has(glyph) and arms(glyph) == walls
+    return
+  }
+
+  joined = cables.spots[spot].neighbors.map(next => cables.spots[next].at)
+  if app.job.offers().find_where(offer => offer.spot == spot) is some(number) {
+    expect "{glyph}" == "{number}"
+  } else if joined.size == 1 {
+    expect glyph == 'o'
+  } else {
+    expect heavy_lines.has(glyph)
+    expect Set.of(arms(glyph).map(way => at.toward(way))) == Set.of(joined)
+  }
+}
+
+fn expect_true_plan(app: App) {
+  plan = drawn(app)
+  (cables, floor) = (app.job.cables(), app.job.floor())
+  for y in 0..=8 {
+    for x in 0..=26 {
+      (at, east) = (Point { x, y }, Point { x: x + 1, y })
+      expect_true_glyph(app, at, plan[y][1 + 2 * x].glyph)
+
+      between = plan[y][2 + 2 * x].glyph
+      if app.pointer == at or app.pointer == east {
+        expect between == if app.pointer == at { ']' } else { '[' }
+      } else if cables.spot_at(at) is not none and cables.spot_at(east) is not none {
+        expect between == '━'
+      } else if floor.has_wall(at) and floor.has_wall(east) {
+        expect between == '─'
+      } else {
+        expect arms(between).is_empty()
+      }
+    }
+  }
+}
+
+test "north is up the screen, and east is to the right" {
+  expect Direction.all.map(way => (way.name, way.dx, way.dy))
+    == [("north", 0, -1), ("east", 1, 0), ("south", 0, 1), ("west", -1, 0)]
+}
+
+test "the plan shows the real wiring and walls, and no others" (seed: Int, day: Day) {
+  expect_true_plan(App.new(Week.new(seed, day)))
+}
+
+// Crosses are rare, and seed 15 has the first.
+test "so do plans that have every shape of cable between them" {
+  var seen = Set<Char>()
+  for seed in 1..=15 {
+    app = App.new(Week.new(seed, :wednesday))
+    expect_true_plan(app)
+    for row in drawn(app) { seen.extend(row.map(cell => cell.glyph)) }
+  }
+
+  expect heavy_lines.all(glyph => seen.has(glyph))
+}
+
+fn lit_points(app: App) -> Set<Point> {
+  var lit = Set<Point>()
+  for y, row in drawn(app) {
+    for column, cell in row {
+      if cell.style == styles.lit { lit.add(Point { x: column / 2, y }) }
+    }
+  }
+
+  lit
+}
+
+// This follows the cable outward a metre at a time, and doesn't use the stored distances.
+test "the lit spots are those as far along the cable as the cursor is" {
+  var app = App.new(Week.new(1, :wednesday))
+  number = each(0..5)
+  app.choose_test_point(number)
+  app.confirm()
+  spots = copy app.job.cables().spots
+  var reached: List<SpotId> = [app.job.offers()[number].spot], passed = Set<SpotId>()
+  for metres in 0..=80 {
+    app.scope.move_cursor_to(metres)
+    expect lit_points(app) == Set.of(reached.map(spot => spots[spot].at))
+    passed.extend(reached)
+    reached = reached.flat_map(spot => spots[spot].neighbors.filter(next => not passed.has(next)))
+  }
+
+  expect passed.size == spots.size
+}
+
+test "a ? stands on each suspect, and nowhere else" {
+  var app = App.new(Week.new(1, :wednesday))
+  for metres in 0..40 {
+    app.scope.move_cursor_to(metres)
+    app.toggle_mark()
+    (plan, suspects) = (drawn(app), app.suspects())
+    for id, spot in app.job.cables().spots {
+      expect (plan[spot.at.y][1 + 2 * spot.at.x].glyph == '?') == suspects.has(id)
+    }
+  }
+}
