@@ -45,13 +45,9 @@ fn obstacle_at(cables: Wiring, setup: Setup, spot: SpotId) -> Obstacle {
   }
 }
 
-spec fn is_joined(cables: Wiring, from: SpotId, to: SpotId) -> Bool {
-  from < cables.spots.size and cables.spots[from].neighbors.has(to)
-}
-
 // A path ends at the tester, can't pass the fault, and can't turn back on sound, unbranched cable.
 spec fn may_continue(cables: Wiring, setup: Setup, from: SpotId, spot: SpotId, to: SpotId) -> Bool {
-  if spot == setup.tester or not is_joined(cables, spot, to) { return false }
+  if spot == setup.tester or not cables.is_joined(spot, to) { return false }
   if setup.fault is some(fault) and fault.spot == spot { return to == from }
   to != from or cables.spots[spot].neighbors.size != 2
 }
@@ -60,7 +56,7 @@ spec fn may_continue(cables: Wiring, setup: Setup, from: SpotId, spot: SpotId, t
 // to `to`.
 spec fn has_path(cables: Wiring, setup: Setup, spot: SpotId, to: SpotId, metres: Int) -> Bool {
   if metres <= 1 {
-    return metres == 1 and spot == setup.tester and is_joined(cables, spot, to)
+    return metres == 1 and spot == setup.tester and cables.is_joined(spot, to)
   }
 
   any from: SpotId {

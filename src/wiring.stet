@@ -12,7 +12,36 @@ pub data Spot { at: Point, neighbors: List<SpotId> }
 // What's installed at a spot. Every branch ends in a socket.
 pub type Fitting = cabinet | socket | cable | tee | cross
 
+// The cable is a tree: each spot but the cabinet hangs from an earlier one, and nothing else is
+// joined.
 pub type Wiring { pub readonly spots: List<Spot> }
+  claim @spots.size >= 1
+  claim every spot in 1..@spots.size {
+    @spots[spot].neighbors.size >= 1 and @spots[spot].neighbors[0] < spot
+  }
+
+  claim every spot in 0..@spots.size {
+    every next in @spots[spot].neighbors {
+      next < @spots.size
+        and @spots[next].neighbors.has(spot)
+        and (hangs_from(@spots, spot, next) or hangs_from(@spots, next, spot))
+    }
+  }
+
+  claim every spot in @spots {
+    every j in 0..spot.neighbors.size {
+      every i in 0..j { spot.neighbors[i] != spot.neighbors[j] }
+    }
+  }
+
+// A spot's first neighbor is the one toward the cabinet.
+spec fn hangs_from(spots: [Spot], spot: SpotId, parent: SpotId) -> Bool {
+  parent < spot < spots.size and spots[spot].neighbors.first() == parent
+}
+
+pub spec fn Wiring.is_joined(self, from: SpotId, to: SpotId) -> Bool {
+  from < @spots.size and @spots[from].neighbors.has(to)
+}
 
 pub fn Wiring.new(cabinet_at: Point) -> Wiring {
   Wiring { spots: [Spot { at: cabinet_at, neighbors: [] }] }
