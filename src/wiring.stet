@@ -1,4 +1,6 @@
 // The floor's cable: a tree that starts at the cabinet, with a spot at every metre.
+part proofs/wiring
+
 import ./floor { Point }
 
 // A position in `Wiring.spots`.
@@ -43,6 +45,36 @@ pub spec fn Wiring.is_joined(self, from: SpotId, to: SpotId) -> Bool {
   from < @spots.size and @spots[from].neighbors.has(to)
 }
 
+// Whether a walk along the cable gets from one spot to another in exactly this many metres.
+spec fn Wiring.has_walk(self, from: SpotId, to: SpotId, metres: Int) -> Bool {
+  if metres <= 0 { return metres == 0 and from == to }
+  any last: SpotId { @has_walk(from, last, metres - 1) and @is_joined(last, to) }
+}
+
+// Climbs from both spots toward the cabinet, until they meet. `metres_are_the_shortest_walk` proves
+// that this is their distance along the cable.
+pub spec fn Wiring.metres(self, one: SpotId, other: SpotId) -> Int {
+  claim result >= 0
+  claim if one < @spots.size and other < @spots.size { (result == 0) == (one == other) }
+  decreases one + other
+
+  if one == other or max(one, other) >= @spots.size { return 0 }
+  if one > other {
+    1 + @metres(@spots[one].neighbors[0], other)
+  } else {
+    1 + @metres(one, @spots[other].neighbors[0])
+  }
+}
+
+pub proof fn metres_are_the_shortest_walk(cables: Wiring, from: SpotId, to: SpotId, length: Int) {
+  require from < cables.spots.size and to < cables.spots.size
+  claim cables.has_walk(from, to, cables.metres(from, to))
+  claim if cables.has_walk(from, to, length) { length >= cables.metres(from, to) }
+
+  has_direct_walk(cables, from, to)
+  no_walk_is_shorter(cables, from, to, length)
+}
+
 pub fn Wiring.new(cabinet_at: Point) -> Wiring {
   Wiring { spots: [Spot { at: cabinet_at, neighbors: [] }] }
 }
@@ -79,16 +111,36 @@ pub fn Wiring.spot_at(self, at: Point) -> SpotId? { @spots.find_where(spot => sp
 
 // Returns the metres of cable between `origin` and each spot.
 pub fn Wiring.distances_from(self, origin: SpotId) -> List<Int> {
+  require origin < @spots.size
   claim result.size == @spots.size
+  claim every spot in 0..@spots.size { result[spot] == @metres(origin, spot) }
 
   var distances = List.filled(@spots.size, 0)
   var pending: List<(SpotId, SpotId)> = [(origin, origin)]
   while pending.pop() is some((previous, spot)) {
-    for next in @spots[spot].neighbors {
+    invariant distances.size == @spots.size and distances[origin] == 0
+    invariant every (from, to) in pending { is_reached(self, origin, distances, from, to) }
+    invariant every far in 0..@spots.size { is_in_hand(self, origin, distances, pending, far) }
+
+    for done, next in @spots[spot].neighbors {
+      invariant distances.size == @spots.size and distances[origin] == 0
+      invariant is_reached(self, origin, distances, previous, spot)
+      invariant every (from, to) in pending { is_reached(self, origin, distances, from, to) }
+      invariant every far in 0..@spots.size {
+        is_in_hand(self, origin, distances, pending, far)
+          or (@toward(origin, far) == spot and @spots[spot].neighbors[done..].has(far))
+      }
+
+      proof one_neighbor_is_nearer(self, origin, spot, next)
+      proof one_neighbor_is_nearer(self, origin, next, spot)
       if next == previous { continue }
       distances[next] = distances[spot] + 1
       pending.push((spot, next))
     }
+  }
+
+  prove every spot in 0..@spots.size { distances[spot] == @metres(origin, spot) } by {
+    none_is_missed(self, origin, distances, spot)
   }
 
   distances
