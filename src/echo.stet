@@ -113,6 +113,10 @@ pub fn record(cables: Wiring, setup: Setup, steps: Size) -> Trace uses nothing {
 
 // Returns the first time step at which two traces of the same length differ.
 pub fn first_change(before: [Int], after: [Int]) -> Size? {
+  require before.size == after.size
+  claim every step in 0..(result else after.size) { before[step] == after[step] }
+  claim if result is some(step) { step < after.size and before[step] != after[step] }
+
   for step, height in after {
     if height != before[step] { return step }
   }

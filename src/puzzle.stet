@@ -44,8 +44,10 @@ pub type Puzzle {
   pub readonly test_points: List<TestPoint>,
 }
   claim 1 <= @test_points.size <= 6
-  claim @fault.spot < @cables.spots.size
-  claim every point in @test_points { point.distances.size == @cables.spots.size }
+  claim is_cabinet(@test_points[0])
+  claim every number in 1..@test_points.size { @cables.is_socket(@test_points[number].spot) }
+  claim @cables.is_plain_cable(@fault.spot)
+  claim every point in @test_points { has_true_distances(point, @cables) }
 
   // The traces that are kept are those that a new test would give.
   claim every point in @test_points { is_faithful(point, @cables, @fault) }
@@ -53,9 +55,33 @@ pub type Puzzle {
   // The sockets that have a record tell the fault from every other spot.
   claim every other in 0..@cables.spots.size {
     other == @fault.spot or any point in @test_points {
-      point.installed is not none and point.distances[other] != point.distances[@fault.spot]
+      point.installed is not none
+        and @cables.metres(point.spot, other) != @cables.metres(point.spot, @fault.spot)
     }
   }
+
+  // Each of them first changes at twice the fault's distance, by enough to see.
+  claim every point in @test_points {
+    first_changes_at(point, 2 * @cables.metres(point.spot, @fault.spot))
+  }
+
+spec fn is_cabinet(point: TestPoint) -> Bool {
+  point.spot == wiring.cabinet and point.price == 0 and point.installed is not none
+}
+
+spec fn has_true_distances(point: TestPoint, cables: Wiring) -> Bool {
+  point.distances.size == cables.spots.size and every spot in 0..cables.spots.size {
+    point.distances[spot] == cables.metres(point.spot, spot)
+  }
+}
+
+// NOTES.md promises a change of half a millivolt.
+spec fn first_changes_at(point: TestPoint, step: Int) -> Bool {
+  installed = point.installed else return true
+  0 <= step < min(installed.size, point.today.size)
+    and not (-500_000 < point.today[step] - installed[step] < 500_000)
+    and every earlier in 0..step { point.today[earlier] == installed[earlier] }
+}
 
 spec fn is_faithful(point: TestPoint, cables: Wiring, fault: Fault) -> Bool {
   before = Setup { tester: point.spot, fault: none }
@@ -94,8 +120,10 @@ pub fn suspects_from_cabinet(cables: Wiring, fault: SpotId) -> List<SpotId> {
 // fault.
 fn choose_test_points(edit rng: Rng, cables: Wiring, fault: Fault, day: Day) -> List<TestPoint> {
   claim 1 <= result.size <= 1 + day.recorded + day.unrecorded
+  claim is_cabinet(result[0])
+  claim every number in 1..result.size { cables.is_socket(result[number].spot) }
   claim every point in result {
-    point.distances.size == cables.spots.size and is_faithful(point, cables, fault)
+    has_true_distances(point, cables) and is_faithful(point, cables, fault)
   }
 
   var points = List<TestPoint>()
@@ -117,7 +145,10 @@ fn test_point(
   price: Price,
   has_record: Bool,
 ) -> TestPoint {
-  claim result.distances.size == cables.spots.size and is_faithful(result, cables, fault)
+  claim result.spot == tester
+    and result.price == price
+    and (result.installed is not none) == has_record
+  claim has_true_distances(result, cables) and is_faithful(result, cables, fault)
 
   TestPoint {
     spot: tester,

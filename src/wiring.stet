@@ -45,6 +45,14 @@ pub spec fn Wiring.is_joined(self, from: SpotId, to: SpotId) -> Bool {
   from < @spots.size and @spots[from].neighbors.has(to)
 }
 
+pub spec fn Wiring.is_plain_cable(self, spot: SpotId) -> Bool {
+  cabinet < spot < @spots.size and @spots[spot].neighbors.size == 2
+}
+
+pub spec fn Wiring.is_socket(self, spot: SpotId) -> Bool {
+  cabinet < spot < @spots.size and @spots[spot].neighbors.size == 1
+}
+
 // Whether a walk along the cable gets from one spot to another in exactly this many metres.
 spec fn Wiring.has_walk(self, from: SpotId, to: SpotId, metres: Int) -> Bool {
   if metres <= 0 { return metres == 0 and from == to }
@@ -99,6 +107,14 @@ pub fn Wiring.fitting(self, spot: SpotId) -> Fitting {
 }
 
 pub fn Wiring.spots_with(self, fitting: Fitting) -> List<SpotId> {
+  claim if fitting is :cable {
+    every spot: SpotId { result.has(spot) == @is_plain_cable(spot) }
+  }
+
+  claim if fitting is :socket {
+    every spot: SpotId { result.has(spot) == @is_socket(spot) }
+  }
+
   var found = List<SpotId>()
   for spot in 0..@spots.size {
     if @fitting(spot) == fitting { found.push(spot) }
