@@ -27,9 +27,25 @@ pub type Job {
 }
   claim @paid.size == @puzzle.test_points.size
   claim if @status is :dismissed { @wrong_walls.size == 2 } else { @wrong_walls.size <= 1 }
+  claim not @wrong_walls.has(@puzzle.fault.spot)
+  claim @paid[0] is not none
+  claim every number in 0..@paid.size {
+    @paid[number] is none or @paid[number] == @puzzle.test_points[number].price
+  }
+
+  // Nothing moves the fault, changes a trace, takes back a purchase or reopens a job.
+  claim every method {
+    identical(@puzzle, old @puzzle)
+      and (old @status is :searching or identical(self, old self))
+      and every number in 0..@paid.size { (old @paid)[number] is none or @paid[number] is not none }
+  }
+
+  // Opening a wall is the only way to win or lose.
+  claim every method except [open] { @status == old @status and @wrong_walls == old @wrong_walls }
 
 // The cabinet's trace comes with the job.
 pub fn Job.new(take puzzle: Puzzle) -> Job {
+  claim identical(result.puzzle, puzzle)
   claim result.status is :searching and result.wrong_walls.is_empty()
   claim every number in 1..result.paid.size { result.paid[number] is none }
 
@@ -92,6 +108,11 @@ pub type Refusal = job_is_over | not_plain_cable | already_open
 
 // This never depends on where the fault is, so asking gives nothing away.
 pub fn Job.refusal_to_open(self, spot: SpotId) -> Refusal? {
+  claim (result is none)
+    == (@status is :searching
+      and @puzzle.cables.is_plain_cable(spot)
+      and not @wrong_walls.has(spot))
+
   if @is_over() { return :job_is_over }
   if @puzzle.cables.fitting(spot) is not :cable { return :not_plain_cable }
   if @wrong_walls.has(spot) { :already_open } else { none }
@@ -101,7 +122,16 @@ pub fn Job.open(edit self, spot: SpotId) {
   claim fails == ((old self).refusal_to_open(spot) is not none)
   claim if fails { identical(self, old self) }
   claim if succeeds { (@status is :fixed) == (spot == @puzzle.fault.spot) }
+  claim if succeeds {
+    @wrong_walls == old @wrong_walls + if @status is :fixed { [] } else { [spot] }
+  }
+
   claim identical(@puzzle, old @puzzle) and @paid == old @paid
+
+  // A job that's still on can always be won.
+  claim if old @status is :searching and spot == @puzzle.fault.spot {
+    succeeds and @status is :fixed
+  }
 
   if @refusal_to_open(spot) is some(refusal) { fail refusal }
   if spot == @puzzle.fault.spot {
@@ -117,6 +147,9 @@ pub fn Job.open(edit self, spot: SpotId) {
 pub fn Job.earnings(self) -> Int {
   claim 0 <= result <= fee
   claim (result == 0) == (@status is :dismissed)
+  claim if @status is not :dismissed {
+    result == 400 - @paid.sum(price => price else 0) - 150 * @wrong_walls.size
+  }
 
   if @status is :dismissed { 0 } else { fee - @spent() - plastering * @wrong_walls.size }
 }
