@@ -1,5 +1,7 @@
 // Sends a pulse through the wiring, and records what comes back. A wave moves one metre in each
 // time step.
+part proofs/echo
+
 import ./wiring { SpotId, Wiring }
 
 pub type Damage = broken | shorted
@@ -64,24 +66,86 @@ spec fn has_path(cables: Wiring, setup: Setup, spot: SpotId, to: SpotId, metres:
   }
 }
 
+// The sixths of a wave from `from` that `spot` sends on to `to`. This states the physics for the
+// claims, so it mustn't use Obstacle. A joint of n equal cables passes 2/n, and reflects 2/n - 1.
+spec fn share(cables: Wiring, setup: Setup, from: SpotId, spot: SpotId, to: SpotId) -> Int {
+  claim to == from or result >= 0
+
+  if spot == setup.tester or not cables.is_joined(spot, to) { return 0 }
+  if setup.fault is some(fault) and fault.spot == spot {
+    if to != from { return 0 }
+    return if fault.damage is :broken { 6 } else { -6 }
+  }
+
+  if spot == wiring.cabinet { return 0 }
+  if cables.is_socket(spot) { return 3 }
+  12 / cables.spots[spot].neighbors.size - if to == from { 6 } else { 0 }
+}
+
+// The height of the wave that reaches `to` from `spot` at a time step.
+spec fn wave(cables: Wiring, setup: Setup, spot: SpotId, to: SpotId, step: Int) -> Int {
+  if step < 1 or not cables.is_joined(spot, to) { return 0 }
+  neighbors = cables.spots[spot].neighbors
+  if step == 1 {
+    return if spot == setup.tester and to == neighbors[0] { pulse } else { 0 }
+  }
+
+  neighbors.sum(
+    from => wave(cables, setup, from, spot, step - 1) * share(cables, setup, from, spot, to) / 6
+  )
+}
+
+// The height that reaches the tester at a time step.
+pub spec fn heard(cables: Wiring, setup: Setup, step: Int) -> Int {
+  tester = cables.spots.get(setup.tester) else return 0
+  first = tester.neighbors.first() else return 0
+  wave(cables, setup, first, setup.tester, step)
+}
+
 // The height of the wave on each metre of cable, by the spots that it's going from and to.
 type Waves = Map<(SpotId, SpotId), Int>
 
 // Moves every wave on by one time step.
 fn advance(cables: Wiring, setup: Setup, waves: Waves) -> Waves {
+  proved require every (from, spot), _ in waves { cables.is_joined(from, spot) }
   claim every (spot, to), _ in result {
     any from: SpotId {
       waves.has((from, spot)) and may_continue(cables, setup, from, spot, to)
     }
   }
 
+  claim is_scattered(cables, setup, SpecMap.of(waves), SpecMap.of(result))
+
   var moved = Waves()
+  spec var done = Heights()
   for (from, spot), height in waves {
+    invariant every key: (SpotId, SpotId) {
+      done.get(key) == if _rest.has(key) { none } else { waves.get(key) }
+    }
+
+    invariant is_scattered(cables, setup, done, SpecMap.of(moved))
+
+    spec before = SpecMap.of(moved)
     obstacle = obstacle_at(cables, setup, spot)
-    for to in cables.spots[spot].neighbors {
+    for count, to in cables.spots[spot].neighbors {
+      invariant has_added(
+        cables,
+        setup,
+        before,
+        SpecMap.of(moved),
+        from,
+        spot,
+        height,
+        cables.spots[spot].neighbors[..count],
+      )
+
       sixths = if to == from { obstacle.reflects } else { obstacle.passes }
+      prove sixths == share(cables, setup, from, spot, to)
       if sixths != 0 { moved.get_or_insert((spot, to), 0) += height * sixths / 6 }
     }
+
+    proof scatters_one_more(cables, setup, done, before, SpecMap.of(moved), from, spot, height)
+    spec done = done.with_entry((from, spot), height)
   }
 
   moved
@@ -90,6 +154,7 @@ fn advance(cables: Wiring, setup: Setup, waves: Waves) -> Waves {
 // The pulse leaves at step 0, and isn't itself part of the trace.
 pub fn record(cables: Wiring, setup: Setup, steps: Size) -> Trace uses nothing {
   claim result.size == steps
+  claim every step in 0..steps { result[step] == heard(cables, setup, step) }
 
   // Every echo came back to the tester along a real path, one metre in each step.
   claim every step in 0..steps {
@@ -103,9 +168,12 @@ pub fn record(cables: Wiring, setup: Setup, steps: Size) -> Trace uses nothing {
   waves[(setup.tester, first)] = pulse
   for step in 1..steps {
     invariant every (spot, to), _ in waves { has_path(cables, setup, spot, to, step) }
+    invariant are_waves_at(cables, setup, SpecMap.of(waves), step)
 
     if waves.get((first, setup.tester)) is some(height) { heights[step] = height }
+    spec before = SpecMap.of(waves)
     waves = advance(cables, setup, waves)
+    proof one_step_later(cables, setup, before, SpecMap.of(waves), step)
   }
 
   heights
