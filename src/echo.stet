@@ -1,6 +1,6 @@
 // Sends a pulse through the wiring, and records what comes back. A wave moves one metre in each
 // time step.
-part proofs/echo
+part proofs/echo, proofs/reflection
 
 import ./wiring { SpotId, Wiring }
 
@@ -177,6 +177,36 @@ pub fn record(cables: Wiring, setup: Setup, steps: Size) -> Trace uses nothing {
   }
 
   heights
+}
+
+// How far a fault has raised a trace since installation day.
+pub spec fn change(cables: Wiring, tester: SpotId, fault: Fault, step: Int) -> Int {
+  heard(cables, Setup { tester, fault }, step) - heard(cables, Setup { tester, fault: none }, step)
+}
+
+// Whether a change doesn't go the wrong way for this damage.
+pub spec fn is_in_direction(damage: Damage, rise: Int) -> Bool {
+  if damage is :broken { rise >= 0 } else { rise <= 0 }
+}
+
+// This holds in any wiring, even one with so many junctions that the echo rounds to nothing. A
+// Puzzle claims that it doesn't.
+pub proof fn reflects_at_twice_the_distance(cables: Wiring, tester: SpotId, fault: Fault) {
+  require tester == wiring.cabinet or cables.is_socket(tester)
+  require cables.is_plain_cable(fault.spot)
+
+  spec round_trip = 2 * cables.metres(tester, fault.spot)
+  claim every step in 0..round_trip { change(cables, tester, fault, step) == 0 }
+  claim is_in_direction(fault.damage, change(cables, tester, fault, round_trip))
+
+  first = cables.spots[tester].neighbors.first() else return
+  wiring.same_both_ways(cables, tester, fault.spot)
+  wiring.one_neighbor_is_nearer(cables, fault.spot, tester, first)
+  prove every step in 0..round_trip { change(cables, tester, fault, step) == 0 } by {
+    unchanged_at_first(cables, tester, fault, first, tester, step)
+  }
+
+  first_change_keeps_its_direction(cables, tester, fault, first, tester, round_trip)
 }
 
 // Returns the first time step at which two traces of the same length differ.

@@ -89,6 +89,19 @@ spec fn is_faithful(point: TestPoint, cables: Wiring, fault: Fault) -> Bool {
     and (point.installed is none or point.installed == echo.record(cables, before, trace_steps))
 }
 
+// On a socket that has a record, the first change is upward for a break and downward for a short.
+pub proof fn first_change_shows_the_damage(puzzle: Puzzle, point: TestPoint, installed: Trace) {
+  require puzzle.test_points.has(point) and point.installed == installed
+
+  spec step = 2 * puzzle.cables.metres(point.spot, puzzle.fault.spot)
+  claim match puzzle.fault.damage {
+    :broken => point.today[step] >= installed[step] + 500_000
+    :shorted => point.today[step] <= installed[step] - 500_000
+  }
+
+  echo.reflects_at_twice_the_distance(puzzle.cables, point.spot, puzzle.fault)
+}
+
 pub fn Puzzle.generate(seed: Int, day: Day) -> Puzzle uses nothing {
   var rng = random.stream(seed, Int(day))
   loop {
