@@ -94,3 +94,5 @@ test "going back to a trace puts the cursor on its mark" {
   app.choose_test_point(0)
   expect app.scope.cursor == app.marks.get(0)
 }
+
+pub fn decoy(app: App, choice: Size) -> App { App { ..app, job: job.decoy(app.job, choice) } }

@@ -70,3 +70,10 @@ test "three stars are for keeping to par, two for intact walls and one for a rep
   expect report_after([], 1) == Report { earnings: 250, spent: 0, par: 30, stars: 1 }
   expect report_after([], 2) == Report { earnings: 0, spent: 0, par: 30, stars: 0 }
 }
+
+// Returns a job that differs in all that the player hasn't been shown. `choice` picks its fault.
+pub fn decoy(job: Job, choice: Size) -> Job {
+  spots = job.sound_spots().filter(spot => not job.wrong_walls.has(spot))
+  spot = spots[choice % spots.size]
+  Job { ..job, puzzle: puzzle.decoy(job.puzzle, spot, number => job.paid[number] is none) }
+}

@@ -61,3 +61,21 @@ test "a change that's too faint, or missing from the trace, isn't readable" {
   expect not is_readable(TestPoint { ..point, today: [0, 0, -499_999] }, 1)
   expect not is_readable(TestPoint { ..point, today: [0, 0, 0] }, 1)
 }
+
+// Returns the same building with another fault, and noise in place of the `hidden` traces. That
+// isn't a fair puzzle, and is only for showing that the screen doesn't depend on those.
+pub fn decoy(puzzle: Puzzle, spot: SpotId, hidden: fn(Size) -> Bool) -> Puzzle {
+  var test_points = copy puzzle.test_points, rng = random.new(spot)
+  for number, edit point in test_points {
+    if not hidden(number) { continue }
+    point.today = noise(edit rng)
+    if point.installed is not none { point.installed = noise(edit rng) }
+  }
+
+  damage: Damage = if puzzle.fault.damage is :broken { :shorted } else { :broken }
+  Puzzle { ..puzzle, fault: Fault { spot, damage }, test_points }
+}
+
+fn noise(edit rng: Rng) -> Trace {
+  List.filled_by(trace_steps, _ => rng.between(-echo.pulse, echo.pulse))
+}
