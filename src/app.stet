@@ -29,6 +29,9 @@ pub type App {
   pub notice: Notice? = none,
   pub readonly wants_to_quit: Bool = false,
 }
+  // Only a trace that the player may see is on the scope, or has a mark.
+  claim @job.is_on_show(@selected)
+  claim every number, _ in @marks { @job.is_on_show(number) }
 
 pub fn App.new(take week: Week) -> App {
   job = week.todays_job()
@@ -37,6 +40,8 @@ pub fn App.new(take week: Week) -> App {
 
 // Goes from a finished job to the next, by way of the payslip at the end of a week.
 pub fn App.move_on(edit self) {
+  claim if old @job.status is :searching { identical(self, old self) }
+
   report = @job.report() else return
   if @page is :workbench {
     @week.add_report(report)
@@ -66,6 +71,8 @@ pub fn App.choose_test_point(edit self, number: Size) {
 }
 
 fn App.select(edit self, number: Size) {
+  proved require @job.is_on_show(number)
+
   if number != @selected { @scope.move_cursor_to(@marks.get(number) else 0) }
   @selected = number
 }

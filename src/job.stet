@@ -72,9 +72,13 @@ pub fn Job.offers(self) -> List<Offer> {
 }
 
 // After the job, every trace is free to study.
+pub spec fn Job.is_on_show(self, number: Size) -> Bool {
+  number < @paid.size and (@paid[number] is not none or @status is not :searching)
+}
+
 pub fn Job.reading(self, number: Size) -> read TestPoint? {
   require number < @paid.size
-  claim (result is not none) == (@paid[number] is not none or @status is not :searching)
+  claim (result is not none) == @is_on_show(number)
   claim if result is some(point) { point == @puzzle.test_points[number] }
 
   if @paid[number] is none and not @is_over() { return none }
@@ -174,6 +178,35 @@ pub fn Job.report(self) -> Report? {
   }
 
   Report { earnings: @earnings(), spent: @spent(), par: target, stars }
+}
+
+// Whether two jobs differ at most in their faults, and in the traces that haven't been bought.
+spec fn differ_only_in_secrets(one: Job, other: Job) -> Bool {
+  one.status == other.status
+    and one.paid == other.paid
+    and one.wrong_walls == other.wrong_walls
+    and one.puzzle.floor == other.puzzle.floor
+    and one.puzzle.cables == other.puzzle.cables
+    and every number in 0..one.paid.size {
+      (a, b) = (one.puzzle.test_points[number], other.puzzle.test_points[number])
+      if one.paid[number] is none {
+        a.spot == b.spot and a.price == b.price and (a.installed is none) == (b.installed is none)
+      } else {
+        a == b
+      }
+    }
+}
+
+// While a job is on, none of its answers depends on a secret. Add any new question to this list.
+pub proof fn answers_keep_secrets(one: Job, other: Job, number: Size, spot: SpotId) {
+  require one.status is :searching and differ_only_in_secrets(one, other)
+  require number < one.paid.size
+  claim one.floor() == other.floor() and one.cables() == other.cables()
+  claim one.offers() == other.offers() and one.reading(number) == other.reading(number)
+  claim one.spent() == other.spent() and one.earnings() == other.earnings()
+  claim one.refusal_to_open(spot) == other.refusal_to_open(spot)
+  claim one.is_over() == other.is_over() and one.revealed_fault() == other.revealed_fault()
+  claim one.report() == other.report()
 }
 
 pub fn Report.star_row(self) -> Text { "★".repeat(@stars) + "☆".repeat(3 - @stars) }

@@ -3,13 +3,22 @@ import extra/term_ui as ui
 import extra/tui { Run }
 import ./advice
 import ./app { App }
+import ./job { Job }
 import ./pages
 import ./plan_view
+import ./puzzle
 import ./scope_view { Flag }
 import ./styles
 
 // This runs again after every key, so the state changes only inside a handler.
 pub fn show(edit app: App) {
+  // The screen can't get at a secret by making the puzzle again from its seed, or by trying a
+  // purchase or a wall on a copy of the job.
+  claim never uses puzzle.Puzzle.generate except [App.move_on]
+  claim never uses Job.buy except [App.confirm]
+  claim never uses Job.open except [App.confirm]
+  claim never uses App.confirm except [question_keys]
+
   match app.page {
     :workbench => workbench(edit app)
     :help => {
