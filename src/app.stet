@@ -126,6 +126,13 @@ pub fn App.toggle_mark(edit self) {
 // Returns the spots that could be opened and that fit every mark, or nothing if there are no marks.
 // It goes by the player's marks alone, so wrong marks give wrong suspects.
 pub fn App.suspects(self) -> List<SpotId> {
+  claim every spot in 0..@job.cables().spots.size {
+    result.has(spot)
+      == (not @marks.is_empty()
+        and @job.may_open(spot)
+        and every number, metres in @marks { @job.is_at_distance(number, spot, metres) })
+  }
+
   if @marks.is_empty() { return [] }
   @job.cables().spots_with(:cable).filter(spot => {
     @job.refusal_to_open(spot) is none

@@ -85,6 +85,12 @@ pub fn Job.reading(self, number: Size) -> read TestPoint? {
   @puzzle.test_points[number]
 }
 
+// Whether a spot is this far along the cable from the test point with this number.
+pub spec fn Job.is_at_distance(self, number: Size, spot: SpotId, metres: Int) -> Bool {
+  @puzzle.test_points.get(number) is some(point)
+    and @puzzle.cables.metres(point.spot, spot) == metres
+}
+
 pub fn Job.revealed_fault(self) -> Fault? {
   claim result == if @status is :searching { none } else { @puzzle.fault }
 
@@ -110,12 +116,13 @@ pub fn Job.buy(edit self, number: Size) {
 
 pub type Refusal = job_is_over | not_plain_cable | already_open
 
+pub spec fn Job.may_open(self, spot: SpotId) -> Bool {
+  @status is :searching and @puzzle.cables.is_plain_cable(spot) and not @wrong_walls.has(spot)
+}
+
 // This never depends on where the fault is, so asking gives nothing away.
 pub fn Job.refusal_to_open(self, spot: SpotId) -> Refusal? {
-  claim (result is none)
-    == (@status is :searching
-      and @puzzle.cables.is_plain_cable(spot)
-      and not @wrong_walls.has(spot))
+  claim (result is none) == @may_open(spot)
 
   if @is_over() { return :job_is_over }
   if @puzzle.cables.fitting(spot) is not :cable { return :not_plain_cable }
@@ -164,6 +171,13 @@ pub data Report { earnings: Int, spent: Int, par: Int, stars: Size }
 // There's no report until the job is over, since par hints at how far away the fault is.
 pub fn Job.report(self) -> Report? {
   claim (result is none) == (@status is :searching)
+  claim if result is some(report) {
+    is_intact = @status is :fixed and @wrong_walls.is_empty()
+    (report.stars >= 1) == (@status is :fixed)
+      and (report.stars >= 2) == is_intact
+      and (report.stars == 3) == (is_intact and @spent() <= report.par)
+      and report.stars <= 3
+  }
 
   if not @is_over() { return none }
   target = par.of(@puzzle)
