@@ -45,6 +45,11 @@ test "the pointer stops at the outer walls" {
   }
 
   expect app.pointer == Point { x: 26, y: 0 }
+  for direction in [Direction.south, :west] {
+    for _ in 0..40 { app.move_pointer(direction) }
+  }
+
+  expect app.pointer == Point { x: 0, y: 8 }
 }
 
 fn App.play_carefully(edit self) {

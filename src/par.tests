@@ -31,3 +31,27 @@ test "every puzzle needs a trace, and some set of its sockets is enough" (
   made = Puzzle.generate(seed, day)
   expect 20 <= of(made) <= made.test_points.sum(point => point.price)
 }
+
+// The model: whether some way of buying traces is sure to learn all that they can tell, within a
+// budget. It goes by the wiring, and not by the stored distances.
+fn is_enough(budget: Int, made: Puzzle, suspects: [SpotId]) -> Bool {
+  if budget < 0 { return false }
+  var is_settled = true
+  for point in made.test_points {
+    distances = made.cables.distances_from(point.spot)
+    answers = Set.of(suspects.map(spot => distances[spot]))
+    if point.installed is none or answers.size == 1 { continue }
+    is_settled = false
+    groups = answers.map(metres => suspects.filter(spot => distances[spot] == metres))
+    if groups.all(group => is_enough(budget - point.price, made, group)) { return true }
+  }
+
+  is_settled
+}
+
+test "par is enough whatever the luck, and a dollar less isn't" (seed: Int, day: puzzle.Day) {
+  made = Puzzle.generate(seed, day)
+  depths = made.cables.distances_from(wiring.cabinet)
+  suspects = made.cables.spots_with(:cable).filter(spot => depths[spot] == depths[made.fault.spot])
+  expect is_enough(of(made), made, suspects) and not is_enough(of(made) - 1, made, suspects)
+}

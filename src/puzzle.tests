@@ -22,6 +22,15 @@ test "each day has its sockets, and a fault in plain cable" (seed: Int, day: Day
   }
 }
 
+test "sockets are numbered from west to east, and priced by their record" (seed: Int, day: Day) {
+  puzzle = Puzzle.generate(seed, day)
+  sockets = puzzle.test_points[1..]
+  expect sockets.map(point => puzzle.cables.spots[point.spot].at.x).is_sorted()
+  for point in sockets {
+    expect if point.installed is none { point.price == 5 } else { 20 <= point.price <= 40 }
+  }
+}
+
 // This uses the traces alone, and none of the distances that the generator goes by.
 test "a fault anywhere else would first show at another time on some recorded socket" {
   puzzle = Puzzle.generate(each(1, 2), each(Day.all))

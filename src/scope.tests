@@ -50,3 +50,24 @@ test "the knobs stop at their ends" {
   scope.move_cursor_to(1000)
   expect scope.full_scale_millivolts() == 1 and scope.dots_per_metre() == 1 and scope.cursor == 127
 }
+
+test "each click of gain magnifies, and the modes come round again" {
+  var scope = Scope { gain: 0 }
+  for millivolts in [1000, 500, 200, 100, 50, 20, 10, 5, 2, 1] {
+    expect scope.full_scale_millivolts() == millivolts and scope.dots(millivolts * 500_000, 16) == 8
+    scope.turn_gain(1)
+  }
+
+  for mode in [Mode.difference, :today, :overlay] {
+    scope.next_mode()
+    expect scope.mode == mode
+  }
+}
+
+// On a screen of 80 by 24, a dot is a fifteenth of the full scale.
+test "the cursor stops at an echo that rounds to one dot, and passes a smaller one" {
+  var point = sample_point(), scope = Scope {}
+  (point.today[2], point.today[4]) = (16_000_000, 17_000_000)
+  scope.jump_to_echo(point, 1)
+  expect scope.cursor == 2
+}

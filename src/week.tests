@@ -1,0 +1,11 @@
+fn next_seed(seed: Int) -> Int {
+  var week = Week.new(seed, :friday)
+  week.next_day()
+  week.seed
+}
+
+test "the next week's seed is short, and follows from this one's" {
+  seeds = List.filled_by(20, seed => next_seed(seed))
+  expect seeds == List.filled_by(20, seed => next_seed(seed))
+  expect Set.of(seeds).size == 20 and seeds.all(seed => 0 <= seed < 100_000)
+}
