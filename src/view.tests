@@ -1,16 +1,22 @@
 // A Session runs the view with no terminal.
 
+import extra/tui { Frame, Style }
 import ./puzzle
 import ./week { Week }
 
 fn monday() -> App { App.new(Week.new(1, :monday)) }
 
-// Returns the text on the screen after these keys are typed.
-fn screen_after(edit app: App, keys: Str) -> Text {
+fn frame_after(edit app: App, keys: Str) -> Frame {
   var session = ui.Session.new((80, 24))
   session.send_keys(keys)
-  frame = session.render((edit provider) => with ui.View = edit provider { show(edit app) })
-  frame.text()
+  session.render((edit provider) => with ui.View = edit provider { show(edit app) })
+}
+
+// Returns the text on the screen after these keys are typed.
+fn screen_after(edit app: App, keys: Str) -> Text { frame_after(edit app, keys).text() }
+
+fn style_of(frame: Frame, text: Str) -> Style? {
+  frame.runs().flat_map(row => row).first_where(run => run.text.contains(text))?.style
 }
 
 test "the plan shows every flat" {
@@ -32,6 +38,8 @@ test "the plan shows the cable and its sockets" {
 }
 
 const up = "\x1b[A"
+const down = "\x1b[B"
+const home = "\x1b[H"
 const right = "\x1b[C"
 const left = "\x1b[D"
 
@@ -42,6 +50,44 @@ test "the arrows and letters work the scope" {
   expect screen_after(edit app, "v").contains("today minus installation day")
   expect not screen_after(edit app, "]").contains("change 0 mV")
   expect screen_after(edit app, "+") != screen_after(edit app, "-")
+}
+
+test "each of the scope's keys has one that undoes it" {
+  (key, undo) = each((up, down), (down, up), ("]", "["), ("+", "-"), ("-", "="), ("v", "vv"))
+  var app = monday()
+  before = screen_after(edit app, "]")
+  expect screen_after(edit app, key) != before
+  expect screen_after(edit app, undo) == before
+  expect screen_after(edit app, home).contains("step 0 = 0 m")
+}
+
+test "the legend has the trace's colors, and the list highlights the trace's socket" {
+  var app = monday()
+  frame = frame_after(edit app, "1y")
+  expect style_of(frame, "⡇same") == styles.signal
+  expect style_of(frame, "⡇today") == styles.today_only
+  expect style_of(frame, "⡇installation day") == styles.installed_only
+  expect style_of(frame, "1 4B Rossi") == styles.selected
+  expect style_of(frame, "0 cabinet") == styles.plain
+}
+
+test "a socket with no record says so before and after it's bought" {
+  var app = App.new(Week.new(1, :friday))
+  screen = screen_after(edit app, "3")
+
+  // Socket 3 is in the wall between 4B and 4C.
+  expect screen.contains("3 4B Abara         $5*") and screen.contains("* no installation trace")
+  expect screen.contains("for $5? It has no installation trace to compare.  y/n")
+  expect screen_after(edit app, "y").contains("No record here.")
+  expect screen_after(edit app, "2").contains("Test from socket 2 for $30?  y/n")
+}
+
+test "Escape declines a purchase, a wall or quitting" {
+  var app = monday()
+  before = screen_after(edit app, "wa")
+  expect screen_after(edit app, each("1", "\r", "q")).contains("y/n")
+  expect screen_after(edit app, "\x1b") == before
+  expect screen_after(edit app, "y") == before and not app.wants_to_quit
 }
 
 test "m flags the ruler and the suspects, and Tab points at one" {
@@ -133,6 +179,19 @@ test "two wrong walls lose the job, and show where the fault was" {
   expect last.count("X") == 3
 }
 
+test "after a job, a break is called one, and each ruler has its X under the first change" {
+  var app = App.new(Week.new(1, :tuesday))
+  _ = screen_after(edit app, "v{up.repeat(8)}]m1y]m2y]m3y]m\t\ry")
+  for number in 0..=3 {
+    frame = frame_after(edit app, "{number}{home}]")
+    expect frame.text().contains("You found the break!") and frame.text().contains("change +")
+
+    // A flag is lit when the cursor is on it.
+    ruler = frame.runs()[19]
+    expect ruler.first_where(run => run.text == "X")?.style == styles.lit
+  }
+}
+
 test "n goes on to Tuesday" {
   var app = monday()
   expect screen_after(edit app, "n").contains("Monday, seed 1")
@@ -172,8 +231,8 @@ const moves: List<Text> = [
   up,
   left,
   right,
-  "\x1b[B",
-  "\x1b[H",
+  down,
+  home,
   "[",
   "]",
   "+",
