@@ -68,24 +68,42 @@ marked `*`, which have no trace from installation day. Nobody is home at the soc
 
 ## What's proved, and what's tested
 
-Proved:
+Proved, for calls that return:
+- The wiring is a tree, and each distance that a job keeps is the shortest walk along its cable.
 - Every echo in a trace has a path of exactly that many metres, from the tester and back, which
-  doesn't pass the fault or turn around on sound, unbranched cable.
+  doesn't pass the fault or turn around on sound, unbranched cable. Its height is what the rules for
+  junctions, sockets and faults give, with each wave rounded toward zero to the nanovolt.
+- A fault changes nothing in a trace before twice its distance. At that step, a break never lowers
+  the trace and a short never raises it.
 - A job's traces are those that a new test would give, and a test depends on nothing but the wiring,
   the fault and the socket.
-- A job gives out a trace only once it's bought or the job is over, and charges for it once.
-- Pay is above $0 unless you've opened two wrong walls, whatever you buy.
-- Opening a wall wins exactly when it's the fault's. The job reveals the fault only when it's over.
+- A job gives out a trace only once it's bought or the job is over, and charges its price once.
+- Pay is $400, less the traces and $150 for a wrong wall. It's above $0 unless you've opened two
+  wrong walls, whatever you buy. Stars follow from the walls that you opened and the reported par.
+- The fault is in plain cable. While the job is on, any such wall can be opened once, so the fault's
+  always can. Opening that one wins, and nothing else does.
+- The suspects are exactly the walls that can be opened and that fit all of your marks.
+- While a job is on, its plan, prices, pay and refusals don't depend on the fault or on a trace that
+  you haven't bought, and it gives out neither the fault nor par. The compiler checks that the screen
+  makes a puzzle only for the next job, and buys or opens only through the keys that answer a question.
 
-Checked on every building, which is drawn again if it fails:
-- Every other spot is at a different distance than the fault from some socket that has an
-  installation trace. It's proved that no puzzle skips this check. The distances are only tested.
-- On each of those sockets, the first change is at twice the fault's distance, and large enough to see.
+Checked on every building, which is drawn again if it fails. It's proved that no puzzle breaks these:
+- Every other spot is at a different distance than the fault, along the cable, from the cabinet or
+  some socket that has an installation trace.
+- On each of those, the first change is at twice the fault's distance, and is at least 0.5 mV. It
+  follows, by proof, that it's upward for a break and downward for a short.
 
 Only tested:
-- The echoes' heights and directions, against a model that adds up every path by itself.
-- That a fair building is always found, and that marking each first change leaves just the fault.
-- Par, stars, the screen and the keys. test/run.stet plays a whole week on the built program.
+- That a fair building is always found, is hard enough for its day, and has its cable in the walls,
+  with a place on the plan for each spot and one cable from the cabinet.
+- That marking each first change leaves just the fault.
+- That the rules for heights agree with a model that adds up every path by itself.
+- Par, against a model that tries every way to spend a budget, and the week and its payslip.
+- What's drawn. Tests read the plan back glyph by glyph and compare it with the wiring, and check
+  the lit spots, the echoes and the ruler at each distance.
+- That the screen gives nothing away. Tests play beside a decoy job, which has another fault and
+  other unbought traces, and compare every glyph and color.
+- The keys, and that nothing panics. test/run.stet plays a whole week on the built program.
 
 ## The code
 
@@ -97,3 +115,4 @@ Only tested:
 | job, week | buying, opening and pay |
 | app, scope | the player's marks, pointer and knobs |
 | view, plan_view, scope_view, advice, pages, styles | the screen and the keys |
+| proofs/ | the lemmas about distances, heights and reflections |
