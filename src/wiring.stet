@@ -134,14 +134,12 @@ pub fn Wiring.distances_from(self, origin: SpotId) -> List<Int> {
   var distances = List.filled(@spots.size, 0)
   var pending: List<(SpotId, SpotId)> = [(origin, origin)]
   while pending.pop() is some((previous, spot)) {
-    invariant distances.size == @spots.size and distances[origin] == 0
     invariant every (from, to) in pending { is_reached(self, origin, distances, from, to) }
     invariant every far in 0..@spots.size { is_in_hand(self, origin, distances, pending, far) }
 
     for done, next in @spots[spot].neighbors {
       invariant distances.size == @spots.size and distances[origin] == 0
       invariant is_reached(self, origin, distances, previous, spot)
-      invariant every (from, to) in pending { is_reached(self, origin, distances, from, to) }
       invariant every far in 0..@spots.size {
         is_in_hand(self, origin, distances, pending, far)
           or (@toward(origin, far) == spot and @spots[spot].neighbors[done..].has(far))

@@ -60,8 +60,9 @@ proof fn unchanged_at_first(
 
   if step <= 1 { return }
   if spot == fault.spot {
-    silent_ahead_of_the_pulse(cables, today, spot, to, step)
+    // The pulse hasn't got past this spot yet, so both waves are 0.
     silent_ahead_of_the_pulse(cables, sound, spot, to, step)
+    silent_ahead_of_the_pulse(cables, today, spot, to, step)
     return
   }
 
@@ -154,6 +155,5 @@ proof fn first_change_keeps_its_direction(
     )
   } by {
     first_change_keeps_its_direction(cables, tester, fault, from, spot, step - 1)
-    prove share(cables, today, from, spot, to) == share(cables, sound, from, spot, to)
   }
 }

@@ -28,20 +28,6 @@ pub proof fn one_neighbor_is_nearer(cables: Wiring, origin: SpotId, spot: SpotId
   require origin < cables.spots.size and cables.is_joined(spot, next)
   claim cables.metres(origin, next)
     == cables.metres(origin, spot) + if next == cables.toward(origin, spot) { -1 } else { 1 }
-
-  across_a_metre(cables, origin, max(spot, next), min(spot, next))
-}
-
-proof fn across_a_metre(cables: Wiring, origin: SpotId, child: SpotId, parent: SpotId) {
-  require origin < cables.spots.size and hangs_from(cables.spots, child, parent)
-  claim (cables.toward(origin, parent) == child) != (cables.toward(origin, child) == parent)
-  claim cables.metres(origin, child)
-    == cables.metres(origin, parent) + if cables.toward(origin, parent) == child { -1 } else { 1 }
-  decreases origin
-
-  if origin > child {
-    across_a_metre(cables, cables.spots[origin].neighbors[0], child, parent)
-  }
 }
 
 proof fn has_direct_walk(cables: Wiring, from: SpotId, to: SpotId) {
