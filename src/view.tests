@@ -1,6 +1,7 @@
 // A Session runs the view with no terminal.
 
 import extra/tui { Frame, Style }
+import ./cells
 import ./puzzle
 import ./week { Week }
 
@@ -69,6 +70,15 @@ test "the legend has the trace's colors, and the list highlights the trace's soc
   expect style_of(frame, "⡇installation day") == styles.installed_only
   expect style_of(frame, "1 4B Rossi") == styles.selected
   expect style_of(frame, "0 cabinet") == styles.plain
+}
+
+test "an echo that has grown isn't called the same when both days' run off the plot" {
+  var app = App.new(Week.new(0, :monday))
+  frame = frame_after(edit app, right.repeat(15) + up.repeat(5))
+  expect frame.text().contains("-10mV") and frame.text().contains("-213.99   installed -16.46")
+
+  // This is the bottom of the plot, at 15 m.
+  expect cells.of(frame)[18][23].style == styles.today_only
 }
 
 test "a socket with no record says so before and after it's bought" {
