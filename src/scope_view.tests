@@ -1,3 +1,4 @@
+import random
 import ./cells { Cell }
 import ./puzzle { trace_steps }
 
@@ -69,12 +70,15 @@ fn knobs_at(metres: Int, zoom: Int) -> Scope {
   knobs
 }
 
-// Has just one echo, which is new and reaches the edge of the plot.
-fn lone_echo(metres: Int, sign: Int) -> TestPoint {
-  var today = List.filled(trace_steps, 0)
-  today[2 * metres] = sign * 500_000_000
-  TestPoint { spot: 0, price: 0, distances: [], today, installed: List.filled(trace_steps, 0) }
+// Has just one echo, with these heights.
+fn echo_at(metres: Int, height_today: Int, height_installed: Int) -> TestPoint {
+  var today = List.filled(trace_steps, 0), installed = List.filled(trace_steps, 0)
+  (today[2 * metres], installed[2 * metres]) = (height_today, height_installed)
+  TestPoint { spot: 0, price: 0, distances: [], today, installed }
 }
+
+// Has just one echo, which is new and reaches the edge of the plot.
+fn lone_echo(metres: Int, sign: Int) -> TestPoint { echo_at(metres, sign * 500_000_000, 0) }
 
 fn columns_where(row: [Cell], matches: fn(Char) -> Bool) -> List<Int> {
   List.filled_by(row.size, column => Int(column)).filter(column => matches(row[column].glyph))
@@ -131,4 +135,44 @@ test "the readout's change is today less installation day, rounded to a hundredt
   point.today[16] = 100_005_000
   expect readout(knobs_at(8, 0), point)
     == "step 16 = 8 m   today +100.01   installed +222.22   change -122.22 mV"
+}
+
+// Returns the colors of the cells that show more than a silent trace would.
+fn echo_styles(knobs: Scope, point: TestPoint, rows: Int) -> List<Style> {
+  var frame = Frame.new((20, rows)), silence = Frame.new((20, rows))
+  draw(edit frame, knobs, point, [])
+  draw(edit silence, knobs, echo_at(0, 0, 0), [])
+  silent_cells = cells.of(silence)
+  var found = List<Style>()
+  for row, line in cells.of(frame) {
+    for column, cell in line {
+      if cell.glyph != silent_cells[row][column].glyph { found.push_unique(cell.style) }
+    }
+  }
+
+  found
+}
+
+test "the overlay calls an echo the same only if the difference shows nothing there" (seed: u32) {
+  var rng = random.new(seed)
+  (metres, rows) = (rng.between(0, 127), rng.between(3, 40))
+  installed = rng.between(-500_000_000, 500_000_000) >> rng.below(10)
+  today = installed + (rng.between(-500_000_000, 500_000_000) >> rng.below(10))
+  (point, unchanged) = (echo_at(metres, today, installed), echo_at(metres, today, today))
+  taller = if today.abs() > installed.abs() { styles.today_only } else { styles.installed_only }
+
+  var overlay = knobs_at(metres, rng.between(-1, 2))
+  overlay.turn_gain(-1)
+  for _ in 0..10 {
+    var difference = copy overlay
+    difference.next_mode()
+    colors = echo_styles(overlay, point, rows)
+    if not echo_styles(difference, point, rows).is_empty() { expect colors != [styles.signal] }
+    if today.sign() == installed.sign() {
+      expect colors.all(color => color == styles.signal or color == taller)
+    }
+
+    expect echo_styles(overlay, unchanged, rows).all(color => color == styles.signal)
+    overlay.turn_gain(1)
+  }
 }
