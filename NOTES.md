@@ -25,6 +25,8 @@
 - A socket reflects half of a wave, and the cabinet and the tester none. Cable loses nothing.
 - A trace has 256 time steps, and leaves out the pulse itself.
 - The fault's echo is at least 0.5 mV, of a 1 V pulse, on every socket that has an installation trace.
+- In the overlay, an echo whose change would show in the difference is never all "same". If both
+  days' run off the plot, its tip has the taller one's color.
 - The cabinet's trace alone always leaves two or more walls at the fault's distance. Later days have
   more sockets, more such walls and a deeper fault.
 - A repair after a wrong wall earns one star, and one that's over par earns two. Par is shown only

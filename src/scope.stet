@@ -41,7 +41,7 @@ pub fn Scope.mode_for(self, point: TestPoint) -> Mode {
 
 // Returns the heights to plot at a time step: one in front, and one behind it. They're the same
 // unless the days are overlaid.
-pub fn Scope.heights(self, point: TestPoint, step: Size) -> (Int, Int) {
+fn Scope.heights(self, point: TestPoint, step: Size) -> (Int, Int) {
   today = point.today[step]
   installed = point.installed else return (today, today)
   match @mode {
@@ -53,9 +53,19 @@ pub fn Scope.heights(self, point: TestPoint, step: Size) -> (Int, Int) {
 
 // Returns how many dots tall an echo is, on a plot that reaches `reach` dots each way. One that's
 // too tall is cut off at the edge.
-pub fn Scope.dots(self, height: Int, reach: Size) -> Int {
+fn Scope.dots(self, height: Int, reach: Size) -> Int {
   full_scale = @full_scale_millivolts() * 1_000_000
   min((height.abs() * reach + full_scale / 2) / full_scale, reach) * height.sign()
+}
+
+// Returns `heights` in dots. Cutting off or rounding can make two heights look equal, so if their
+// difference would show at this gain, the smaller one loses a dot.
+pub fn Scope.bars(self, point: TestPoint, step: Size, reach: Size) -> (Int, Int) {
+  (front_height, back_height) = @heights(point, step)
+  (front, back) = (@dots(front_height, reach), @dots(back_height, reach))
+  if front != back or @dots(front_height - back_height, reach) == 0 { return (front, back) }
+  shorter = front - front.sign()
+  if front_height.abs() > back_height.abs() { (front, shorter) } else { (shorter, back) }
 }
 
 // Moves to the nearest echo on one side that can be seen at this gain. `direction` is 1 or -1.

@@ -73,9 +73,9 @@ fn draw_cell(
   var front = 0, back = 0
   for side in 0..2 {
     step = (2 * (window.scrolled + column) + side) * 2 / window.dots_per_metre
-    (front_height, back_height) = scope.heights(point, step)
-    front |= bar_bits(side, baseline - 4 * row, scope.dots(front_height, baseline - 1))
-    back |= bar_bits(side, baseline - 4 * row, scope.dots(back_height, baseline - 1))
+    (front_bar, back_bar) = scope.bars(point, step, baseline - 1)
+    front |= bar_bits(side, baseline - 4 * row, front_bar)
+    back |= bar_bits(side, baseline - 4 * row, back_bar)
   }
 
   both = front | back
