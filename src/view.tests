@@ -7,8 +7,8 @@ import ./week { Week }
 
 fn monday() -> App { App.new(Week.new(1, :monday)) }
 
-fn frame_after(edit app: App, keys: Str) -> Frame {
-  var session = ui.Session.new((80, 24))
+fn frame_after(edit app: App, keys: Str, rows: Int = 24) -> Frame {
+  var session = ui.Session.new((80, rows))
   session.send_keys(keys)
   session.render((edit provider) => with ui.View = edit provider { show(edit app) })
 }
@@ -60,6 +60,11 @@ test "each of the scope's keys has one that undoes it" {
   expect screen_after(edit app, key) != before
   expect screen_after(edit app, undo) == before
   expect screen_after(edit app, home).contains("step 0 = 0 m")
+}
+
+test "on a tall screen, ] stops at a first change that a short one doesn't show" {
+  var app = App.new(Week.new(0, :wednesday))
+  expect frame_after(edit app, "v3y]", rows: 50).text().contains("step 56 = 28 m")
 }
 
 test "the legend has the trace's colors, and the list highlights the trace's socket" {
