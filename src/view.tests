@@ -67,6 +67,36 @@ test "on a tall screen, ] stops at a first change that a short one doesn't show"
   expect frame_after(edit app, "v3y]", rows: 50).text().contains("step 56 = 28 m")
 }
 
+// Reads the first 72 m off the screen, whose cursor has to be at the start.
+fn drawn_echoes(frame: Frame) -> List<Int> {
+  plot = cells.of(frame)[11..frame.rows - 5]
+  List.filled_by(72, metres => Int(metres)).filter(metres => {
+    plot.any(row => row[8 + metres].glyph is not ' ' | '┊' | '⠉' | '⠤')
+  })
+}
+
+// Presses a key until the cursor stays put, and returns its stops within the first 72 m.
+fn stops(edit app: App, key: Str, rows: Int) -> List<Int> {
+  var found = List<Int>()
+  loop {
+    before = app.scope.cursor
+    _ = frame_after(edit app, key, rows)
+    if app.scope.cursor == before or app.scope.cursor >= 72 { return found }
+    found.push(app.scope.cursor)
+  }
+}
+
+type Rows = Int where 17 <= it <= 70
+
+test "[ and ] stop at every echo that's drawn, and nowhere else" (seed: u8, rows: Rows, knobs: u8) {
+  var app = App.new(Week.new(seed, :monday))
+  drawn =
+    drawn_echoes(frame_after(edit app, "v".repeat(knobs % 3) + down + up.repeat(knobs % 10), rows))
+  expect stops(edit app, "]", rows) == drawn
+  app.scope.move_cursor_to(72)
+  expect stops(edit app, "[", rows) == drawn.reversed()
+}
+
 test "the legend has the trace's colors, and the list highlights the trace's socket" {
   var app = monday()
   frame = frame_after(edit app, "1y")
