@@ -112,7 +112,9 @@ pub fn App.confirm(edit self) {
   }
 }
 
-pub fn App.jump_to_echo(edit self, direction: Int) { @scope.jump_to_echo(@reading(), direction) }
+pub fn App.jump_to_echo(edit self, direction: Int, reach: Size) {
+  @scope.jump_to_echo(@reading(), direction, reach)
+}
 
 // A trace has one mark, which a second press in the same place removes.
 pub fn App.toggle_mark(edit self) {

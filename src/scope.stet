@@ -68,14 +68,12 @@ pub fn Scope.bars(self, point: TestPoint, step: Size, reach: Size) -> (Int, Int)
   if front_height.abs() > back_height.abs() { (front, shorter) } else { (shorter, back) }
 }
 
-// Moves to the nearest echo on one side that can be seen at this gain. `direction` is 1 or -1.
-pub fn Scope.jump_to_echo(edit self, point: TestPoint, direction: Int) {
-  // This is the smallest plot's reach, so that the cursor never stops at an invisible echo.
-  reach = 15
+// Moves to the nearest echo on one side that can be seen at this gain, on a plot that reaches
+// `reach` dots each way. `direction` is 1 or -1.
+pub fn Scope.jump_to_echo(edit self, point: TestPoint, direction: Int, reach: Size) {
   var metres = @cursor + direction
   while 0 <= metres <= last_metre {
-    (front, back) = @heights(point, 2 * metres)
-    if @dots(front, reach) != 0 or @dots(back, reach) != 0 { return @move_cursor_to(metres) }
+    if @bars(point, 2 * metres, reach) != (0, 0) { return @move_cursor_to(metres) }
     metres += direction
   }
 }

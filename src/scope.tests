@@ -9,7 +9,7 @@ fn sample_point() -> TestPoint {
 
 fn stops(take scope: Scope) -> List<Int> {
   List.filled_by(3, _ => {
-    scope.jump_to_echo(sample_point(), 1)
+    scope.jump_to_echo(sample_point(), 1, 15)
     scope.cursor
   })
 }
@@ -20,7 +20,7 @@ test "the cursor jumps only to echoes that show in this mode and at this gain" {
   expect stops(Scope { mode: :difference, gain: 9 }) == [3, 5, 9]
 
   var scope = Scope { cursor: 9 }
-  scope.jump_to_echo(sample_point(), -1)
+  scope.jump_to_echo(sample_point(), -1, 15)
   expect scope.cursor == 3
 }
 
@@ -68,6 +68,6 @@ test "each click of gain magnifies, and the modes come round again" {
 test "the cursor stops at an echo that rounds to one dot, and passes a smaller one" {
   var point = sample_point(), scope = Scope {}
   (point.today[2], point.today[4]) = (16_000_000, 17_000_000)
-  scope.jump_to_echo(point, 1)
+  scope.jump_to_echo(point, 1, 15)
   expect scope.cursor == 2
 }

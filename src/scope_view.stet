@@ -7,6 +7,9 @@ import ./styles
 // The columns that label the heights.
 const gutter = 8
 
+// The rows below the plot.
+const ruler_rows = 2
+
 // The bit of each dot in a braille character, by its column and then its row.
 const braille_bits = [[1, 2, 4, 64], [8, 16, 32, 128]]
 const blank_braille = 0x2800
@@ -30,13 +33,15 @@ fn Window.column_of(self, metres: Int) -> Int? {
   if 0 <= column < @columns { gutter + column } else { none }
 }
 
+// Returns how many dots the plot reaches each way, in a frame with this many rows.
+pub fn reach(rows: Size) -> Size { max(2 * (rows - ruler_rows) - 1, 0) }
+
 // A symbol on the ruler.
 pub data Flag { metres: Int, symbol: Text }
 
-// The frame's last two rows are for the ruler.
 pub fn draw(edit frame: Frame, scope: Scope, point: TestPoint, flags: [Flag]) {
-  if frame.columns <= gutter or frame.rows <= 2 { return }
-  window = Window(scope, frame.columns - gutter, frame.rows - 2)
+  if frame.columns <= gutter or frame.rows <= ruler_rows { return }
+  window = Window(scope, frame.columns - gutter, frame.rows - ruler_rows)
   cursor = window.column_of(scope.cursor) else panic("the window follows the cursor")
   for row in 0..window.rows { frame.put(cursor, row, "┊", styles.cursor) }
   for column in 0..window.columns {
@@ -73,7 +78,7 @@ fn draw_cell(
   var front = 0, back = 0
   for side in 0..2 {
     step = (2 * (window.scrolled + column) + side) * 2 / window.dots_per_metre
-    (front_bar, back_bar) = scope.bars(point, step, baseline - 1)
+    (front_bar, back_bar) = scope.bars(point, step, reach(frame.rows))
     front |= bar_bits(side, baseline - 4 * row, front_bar)
     back |= bar_bits(side, baseline - 4 * row, back_bar)
   }

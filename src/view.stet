@@ -44,7 +44,7 @@ fn workbench(edit app: App) {
     ui.column(width: :fill, () => test_point_list(app))
   })
 
-  oscilloscope(app)
+  reach = oscilloscope(app)
   ui.label(
     advice.line(app),
     style: if app.question is none { styles.plain } else { styles.question },
@@ -57,7 +57,7 @@ fn workbench(edit app: App) {
   })
 
   if app.question is not none { return question_keys(edit app) }
-  scope_keys(edit app)
+  scope_keys(edit app, reach)
   plan_keys(edit app)
   if is_typed('n') { app.move_on() }
   if is_typed('?') { app.open_help() }
@@ -75,12 +75,12 @@ fn question_keys(edit app: App) {
   if is_typed('n') or ui.is_pressed(:escape) { app.decline() }
 }
 
-fn scope_keys(edit app: App) {
+fn scope_keys(edit app: App, reach: Size) {
   if ui.is_pressed(:left) { app.scope.move_cursor_to(app.scope.cursor - 1) }
   if ui.is_pressed(:right) { app.scope.move_cursor_to(app.scope.cursor + 1) }
   if ui.is_pressed(:home) { app.scope.move_cursor_to(0) }
-  if is_typed('[') { app.jump_to_echo(-1) }
-  if is_typed(']') { app.jump_to_echo(1) }
+  if is_typed('[') { app.jump_to_echo(-1, reach) }
+  if is_typed(']') { app.jump_to_echo(1, reach) }
   if ui.is_pressed(:up) { app.scope.turn_gain(1) }
   if ui.is_pressed(:down) { app.scope.turn_gain(-1) }
   if is_typed('+') or is_typed('=') { app.scope.turn_zoom(1) }
@@ -137,7 +137,8 @@ fn test_point_list(app: App) {
   }
 }
 
-fn oscilloscope(app: App) {
+// Returns how many dots its plot reaches each way, which depends on the terminal's height.
+fn oscilloscope(app: App) -> Size {
   point = app.reading()
   mode = app.scope.mode_for(point)
   source = if app.selected == 0 { "Cabinet" } else { "Socket {app.selected}" }
@@ -155,8 +156,14 @@ fn oscilloscope(app: App) {
     flags.push(Flag { metres: point.distances[fault.spot], symbol: "X" })
   }
 
-  ui.canvas((edit frame) => scope_view.draw(edit frame, app.scope, point, flags))
+  var reach: Size = 0
+  ui.with_size((_, rows) => {
+    reach = scope_view.reach(rows)
+    ui.canvas((edit frame) => scope_view.draw(edit frame, app.scope, point, flags))
+  })
+
   ui.label(scope_view.readout(app.scope, point), style: styles.cursor)
+  reach
 }
 
 fn footer(app: App) {

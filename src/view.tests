@@ -67,6 +67,17 @@ test "on a tall screen, ] stops at a first change that a short one doesn't show"
   expect frame_after(edit app, "v3y]", rows: 50).text().contains("step 56 = 28 m")
 }
 
+test "] goes by the screen's new height, even straight after a resize or the help" {
+  var app = App.new(Week.new(0, :wednesday)), session = ui.Session.new((80, 24))
+  (before, after) = each(("v3y", "]"), ("v3y?", "\r]"))
+  session.send_keys(before)
+  _ = session.render((edit provider) => with ui.View = edit provider { show(edit app) })
+  session.resize((80, 50))
+  session.send_keys(after)
+  _ = session.render((edit provider) => with ui.View = edit provider { show(edit app) })
+  expect app.scope.cursor == 28
+}
+
 // Reads the first 72 m off the screen, whose cursor has to be at the start.
 fn drawn_echoes(frame: Frame) -> List<Int> {
   plot = cells.of(frame)[11..frame.rows - 5]
