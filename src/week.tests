@@ -9,3 +9,5 @@ test "the next week's seed is short, and follows from this one's" {
   expect seeds == List.filled_by(20, seed => next_seed(seed))
   expect Set.of(seeds).size == 20 and seeds.all(seed => 0 <= seed < 100_000)
 }
+
+test "the week after seed 54052 is a new one" { expect next_seed(54052) != 54052 }
