@@ -11,3 +11,14 @@ test "the next week's seed is short, and follows from this one's" {
 }
 
 test "the week after seed 54052 is a new one" { expect next_seed(54052) != 54052 }
+
+test "no week comes round again until every short seed has been played" {
+  var seed = each(0, -1, Int.min_value(), Int.max_value()), played = Set<Int>()
+  for _ in 0..100_000 {
+    seed = next_seed(seed)
+    expect 0 <= seed < 100_000
+    played.add(seed)
+  }
+
+  expect played.size == 100_000
+}
