@@ -32,4 +32,4 @@
 - A repair after a wrong wall earns one star, and one that's over par earns two. Par is shown only
   after the job, when every trace is free to study.
 - Buying, opening and quitting a job each wait for `y`. Ctrl-C quits at once. Nothing is saved.
-- After Friday's payslip comes a new week, whose seed follows from the last one's.
+- After Friday's payslip comes a new week, whose seed is one more, counting round at 100,000.

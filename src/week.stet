@@ -1,5 +1,4 @@
 // A game is a working week, with one job on each day.
-import random
 import ./job { Job, Report }
 import ./puzzle { Day, Puzzle }
 
@@ -20,12 +19,11 @@ pub fn Week.add_report(edit self, report: Report) { @reports.push((@today, repor
 
 pub fn Week.is_last_day(self) -> Bool { @today is :friday }
 
-// After Friday comes the Monday of a new week.
+// After Friday comes the Monday of a new week, which has the next short seed.
 pub fn Week.next_day(edit self) {
   if Day.all.get(Int(@today) + 1) is some(tomorrow) {
     @today = tomorrow
   } else {
-    var rng = random.new(@seed)
-    self = Week.new(rng.below(short_seeds), :monday)
+    self = Week.new((@seed.floor_mod(short_seeds) + 1) % short_seeds, :monday)
   }
 }
