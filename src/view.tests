@@ -138,6 +138,12 @@ test "a socket with no record says so before and after it's bought" {
   expect screen_after(edit app, "2").contains("Test from socket 2 for $30?  y/n")
 }
 
+test "a socket with no record doesn't send me to the ?s before there are any" {
+  var app = App.new(Week.new(1, :wednesday))
+  expect not screen_after(edit app, "1y").contains("Look at each ?")
+  expect screen_after(edit app, "0v]m1").contains("Look at each ?")
+}
+
 test "Escape declines a purchase, a wall or quitting" {
   var app = monday()
   before = screen_after(edit app, "wa")
