@@ -65,6 +65,10 @@ fn wording(app: App, question: Question) -> Text {
 fn hint(app: App) -> Text {
   if not app.marks.has(app.selected) {
     if app.reading().installed is none {
+      if app.suspects().is_empty() {
+        return "No record here. First find some walls that fit the traces that have one."
+      }
+
       return "No record here. Look at each ? for an echo that the plan doesn't explain."
     }
 

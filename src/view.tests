@@ -140,7 +140,8 @@ test "a socket with no record says so before and after it's bought" {
 
 test "a socket with no record doesn't send me to the ?s before there are any" {
   var app = App.new(Week.new(1, :wednesday))
-  expect not screen_after(edit app, "1y").contains("Look at each ?")
+  screen = screen_after(edit app, "1y")
+  expect screen.contains("First find some walls") and not screen.contains("Look at each ?")
   expect screen_after(edit app, "0v]m1").contains("Look at each ?")
 }
 
