@@ -60,6 +60,11 @@ pub fn Job.is_over(self) -> Bool { @status is not :searching }
 
 // A test point's number is its position in this list.
 pub fn Job.offers(self) -> List<Offer> {
+  claim result.size == @paid.size
+
+  // The price that's asked is the one that `buy` charges.
+  claim every number in 0..result.size { result[number].price == @puzzle.test_points[number].price }
+
   List.filled_by(@paid.size, number => {
     point = @puzzle.test_points[number]
     Offer {
@@ -171,6 +176,7 @@ pub data Report { earnings: Int, spent: Int, par: Int, stars: Size }
 // There's no report until the job is over, since par hints at how far away the fault is.
 pub fn Job.report(self) -> Report? {
   claim (result is none) == (@status is :searching)
+  claim if result is some(report) { report.earnings == @earnings() and report.spent == @spent() }
   claim if result is some(report) {
     is_intact = @status is :fixed and @wrong_walls.is_empty()
     (report.stars >= 1) == (@status is :fixed)
