@@ -78,6 +78,13 @@ fn App.select(edit self, number: Size) {
 }
 
 pub fn App.ask_to_open(edit self) {
+  // The question is about the wall at the pointer, and is asked whenever that can be opened.
+  claim if @pointed_spot() is some(wall) and @job.may_open(wall) {
+    @question == Question.open(wall)
+  } else {
+    @question == old @question
+  }
+
   spot = @pointed_spot() else {
     @notice = :refused(:not_plain_cable)
     return
@@ -95,6 +102,14 @@ pub fn App.ask_to_quit(edit self) { @question = :quit }
 pub fn App.decline(edit self) { @question = none }
 
 pub fn App.confirm(edit self) {
+  // A yes opens the wall that was asked about, and no other.
+  claim if old @question is some(:open(wall)) {
+    (@job.status is :fixed) == (old @job).has_fault_at(wall)
+      and @job.wrong_walls == old @job.wrong_walls + if @job.status is :fixed { [] } else { [wall] }
+  } else {
+    @job.status == old @job.status and @job.wrong_walls == old @job.wrong_walls
+  }
+
   question = @question.take() else return
   match question {
     :buy(number) => {
@@ -142,7 +157,14 @@ pub fn App.suspects(self) -> List<SpotId> {
   })
 }
 
-pub fn App.pointed_spot(self) -> SpotId? { @job.cables().spot_at(@pointer) }
+pub fn App.pointed_spot(self) -> SpotId? {
+  claim match result {
+    some(spot) => @job.cables().spots.get(spot)?.at == @pointer
+    none => every spot in @job.cables().spots { spot.at != @pointer }
+  }
+
+  @job.cables().spot_at(@pointer)
+}
 
 pub fn App.move_pointer(edit self, direction: Direction) {
   next = @pointer.toward(direction)

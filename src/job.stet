@@ -96,6 +96,8 @@ pub spec fn Job.is_at_distance(self, number: Size, spot: SpotId, metres: Int) ->
     and @puzzle.cables.metres(point.spot, spot) == metres
 }
 
+pub spec fn Job.has_fault_at(self, spot: SpotId) -> Bool { spot == @puzzle.fault.spot }
+
 pub fn Job.revealed_fault(self) -> Fault? {
   claim result == if @status is :searching { none } else { @puzzle.fault }
 
