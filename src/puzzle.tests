@@ -31,6 +31,19 @@ test "sockets are numbered from west to east, and priced by their record" (seed:
   }
 }
 
+test "the same sockets are offered at the same prices wherever the fault is" (seed: Int, day: Day) {
+  puzzle = Puzzle.generate(seed, day)
+  var rng = random.new(seed)
+  spot = rng.choice(puzzle.cables.spots_with(:cable)) else panic("no cable")
+  offers = [puzzle.fault, Fault { spot, damage: :broken }].map(fault => {
+    var same_draws = random.new(seed)
+    points = choose_test_points(edit same_draws, puzzle.cables, fault, day)
+    points.map(point => (point.spot, point.price, point.installed is none))
+  })
+
+  expect offers[0] == offers[1]
+}
+
 // This uses the traces alone, and none of the distances that the generator goes by.
 test "a fault anywhere else would first show at another time on some recorded socket" {
   puzzle = Puzzle.generate(each(1, 2), each(Day.all))
