@@ -8,6 +8,13 @@
   that the traces differ somewhere.
 - It speaks of one trace from installation day. Here the cabinet always has one, and so do enough of
   the other sockets to find the fault.
+- A fault is set only where it can be told apart, so a player may rule out walls that no socket tells
+  from each other. In about 1 building in 60, such as Monday's with seed 122, that leaves one wall
+  with nothing bought. Here such buildings are kept, and par ignores the trick. Should they be redrawn?
+- It says that breaks reflect upward. On a `*` socket there's no record to subtract, and other echoes
+  can outweigh the fault's. So today's trace points the other way there in 1 building in 8 on
+  Wednesday, and 1 in 3 on Friday. In about 1 in 750 it shows nothing there at any gain. Here those
+  traces are sold anyway, for $5. Should they have to be readable too?
 
 ## Rules that must always hold
 1. Every echo that I see came along a real path through the wiring, in a whole number of steps.

@@ -64,7 +64,7 @@ To try it, run `tmp/main --seed 1` and press Enter, then `v ] m`, `1 y ] m`, Tab
 A job pays $400, less the traces. A wrong wall costs $150, and a second one ends the job. You get
 three stars for intact walls if you keep to par, which is what the best choice of sockets costs with
 the worst luck. To beat par, notice which old echoes have vanished, or read one of the cheap sockets
-marked `*`, which have no trace from installation day. Nobody is home at the sockets drawn as `o`.
+marked `*`, which have no trace from installation day. You can't get at the sockets drawn as `o`.
 
 ## What's proved, and what's tested
 
@@ -77,15 +77,18 @@ Proved, for calls that return:
   the trace and a short never raises it.
 - A job's traces are those that a new test would give, and a test depends on nothing but the wiring,
   the fault and the socket.
-- A job gives out a trace only once it's bought or the job is over, and charges its price once.
+- A job gives out a trace only once it's bought or the job is over, and charges the price that it
+  asks, once.
 - Pay is $400, less the traces and $150 for a wrong wall. It's above $0 unless you've opened two
   wrong walls, whatever you buy. Stars follow from the walls that you opened and the reported par.
 - The fault is in plain cable. While the job is on, any such wall can be opened once, so the fault's
-  always can. Opening that one wins, and nothing else does.
+  always can. Opening that one wins, and nothing else does. You're asked about the wall at the
+  pointer, and a yes opens that wall and no other.
 - The suspects are exactly the walls that can be opened and that fit all of your marks.
-- While a job is on, its plan, prices, pay and refusals don't depend on the fault or on a trace that
-  you haven't bought, and it gives out neither the fault nor par. The compiler checks that the screen
-  makes a puzzle only for the next job, and buys or opens only through the keys that answer a question.
+- Once its plan and prices are set, nothing that a job tells you while it's on depends on the fault
+  or on a trace that you haven't bought, and it gives out neither the fault nor par. The compiler
+  checks that the screen makes a puzzle only for the next job, and buys or opens only through the
+  keys that answer a question.
 
 Checked on every building, which is drawn again if it fails. It's proved that no puzzle breaks these:
 - Every other spot is at a different distance than the fault, along the cable, from the cabinet or
@@ -96,11 +99,14 @@ Checked on every building, which is drawn again if it fails. It's proved that no
 Only tested:
 - That a fair building is always found, is hard enough for its day, and has its cable in the walls,
   with a place on the plan for each spot and one cable from the cabinet.
+- That sockets and prices are drawn without regard to the fault. A building is kept only if it's
+  fair, though, and that can be a clue in itself, as NOTES.md says.
 - That marking each first change leaves just the fault.
 - That the rules for heights agree with a model that adds up every path by itself.
 - Par, against a model that tries every way to spend a budget, and the week and its payslip.
 - What's drawn. Tests read the plan back glyph by glyph and compare it with the wiring, and check
-  the lit spots, the echoes and the ruler at each distance.
+  the lit spots, the echoes and the ruler at each distance, the overlay's colors at each gain, and
+  that `[` and `]` stop at just the echoes that are drawn, on short and tall screens.
 - That the screen gives nothing away. Tests play beside a decoy job, which has another fault and
   other unbought traces, and compare every glyph and color.
 - The keys, and that nothing panics. test/run.stet plays a whole week on the built program.
