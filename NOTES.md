@@ -24,6 +24,7 @@
 5. I can always afford every trace, and I never end a job in debt.
 6. I win by opening the fault's spot, and in no other way.
 7. Until the job is over, I'm never shown the fault, or a trace that I haven't bought.
+8. A seed always has the same buildings, faults, traces, prices and par.
 
 ## Other rules
 - There's one fault, in plain cable. The cabinet, sockets and junctions can't be opened, and trying

@@ -1,3 +1,6 @@
+import codec
+import sha256
+
 fn socket(price: puzzle.Price, take distances: List<Int>) -> TestPoint {
   TestPoint { spot: 0, price, distances, today: [], installed: [] }
 }
@@ -54,4 +57,18 @@ test "par is enough whatever the luck, and a dollar less isn't" (seed: Int, day:
   depths = made.cables.distances_from(wiring.cabinet)
   suspects = made.cables.spots_with(:cable).filter(spot => depths[spot] == depths[made.fault.spot])
   expect is_enough(of(made), made, suspects) and not is_enough(of(made) - 1, made, suspects)
+}
+
+// Players pass seeds on, so a seed has to mean the same in every version.
+test "a seed keeps its buildings, faults, traces, prices and par" {
+  var hash = sha256.Sha256.new()
+  for seed in [0, 1, 122, 99_999] {
+    for day in puzzle.Day.all {
+      made = Puzzle.generate(seed, day)
+      hash.add("{made.floor.flats} {made.cables.spots} {made.fault} {made.test_points} {of(made)}")
+    }
+  }
+
+  expect codec.hex(hash.digest())
+    == "fb8875f69d61eda68bb7deca5ca2db20accb60f060a2fb07d452f5dbe940b820"
 }
