@@ -1,21 +1,5 @@
 # Notes
 
-## Open questions about the spec
-- The spec doesn't say why one fault takes out a whole floor. Here the fourth floor shares one
-  branching cable, so a fault anywhere on it does, and the plan shows that floor from above.
-- It doesn't say what it takes to "distinguish" a location. Here it's what a player can measure: the
-  moment at which a trace first differs from installation day's. That is stricter than asking only
-  that the traces differ somewhere.
-- It speaks of one trace from installation day. Here the cabinet always has one, and so do enough of
-  the other sockets to find the fault.
-- A fault is set only where it can be told apart, so a player may rule out walls that no socket tells
-  from each other. In about 1 building in 60, such as Monday's with seed 122, that leaves one wall
-  with nothing bought. Here such buildings are kept, and par ignores the trick. Should they be redrawn?
-- It says that breaks reflect upward. On a `*` socket there's no record to subtract, and other echoes
-  can outweigh the fault's. So today's trace points the other way there in 1 building in 8 on
-  Wednesday, and 1 in 3 on Friday. In about 1 in 750 it shows nothing there at any gain. Here those
-  traces are sold anyway, for $5. Should they have to be readable too?
-
 ## Rules that must always hold
 1. Every echo that I see came along a real path through the wiring, in a whole number of steps.
 2. A break reflects upward and a short reflects downward, at twice the fault's distance.
@@ -27,6 +11,17 @@
 8. A seed always has the same buildings, faults, traces, prices and par.
 
 ## Other rules
+- The fourth floor shares one branching cable, so a fault anywhere on it takes out the whole floor.
+  The plan shows that floor from above.
+- Sockets tell two spots apart by what a player can measure: the moment at which a trace first
+  differs from installation day's. It isn't enough that the traces differ somewhere.
+- The cabinet always has a trace from installation day, and so do enough of the other sockets to
+  find the fault.
+- A player may rule out walls that no socket tells from each other, since the fault is never there.
+  A building is kept even if that leaves one wall with nothing bought, as about 1 in 60 do, such as
+  Monday's with seed 122. Par ignores the trick.
+- The trace of a `*` socket, which has no record, needn't be readable. It's the true sum of its
+  echoes, and a $5 gamble.
 - There's one fault, in plain cable. The cabinet, sockets and junctions can't be opened, and trying
   is free. The spot has to be right to the metre.
 - The plan is accurate, and the fault is all that has changed since installation day.
