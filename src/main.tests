@@ -24,6 +24,16 @@ test "Ctrl-C isn't a success" {
   expect main() == 130
 }
 
+test "the game outlasts a window of 1 by 1, and Ctrl-C quits from there" {
+  run_as_written()
+  (Terminal.columns, Terminal.rows) = (40, 10)
+  Terminal.after(1s, 1, 1)
+  Stdin.after(2s, "qy")
+  Stdin.after(3s, "\x03")
+  expect main() == 130 and Terminal.mode is :normal
+  expect Stdout.out.contains("too small")
+}
+
 test "the terminal is put back after SIGTERM" {
   run_as_written()  // If the signal were lost, the program would rightly keep running.
   Signals.after(1s, :term)
