@@ -34,6 +34,18 @@ test "the game outlasts a window of 1 by 1, and Ctrl-C quits from there" {
   expect Stdout.out.contains("too small")
 }
 
+test "Ctrl-Z gives the terminal back to the shell, but not while the window is too small" {
+  run_as_written()
+  (rows, suspensions) = each((22, 1), (21, 0))
+  Terminal.rows = rows
+  Stdin.after(1s, "\x1a")
+  Stdin.after(2s, "\x03")
+  expect main() == 130
+
+  // This leaves the full screen, as quitting does too.
+  expect Stdout.out.utf8_lossy().count("\x1b[?1049l") == suspensions + 1
+}
+
 test "the terminal is put back after SIGTERM" {
   run_as_written()  // If the signal were lost, the program would rightly keep running.
   Signals.after(1s, :term)

@@ -69,3 +69,57 @@ test "the notice wraps, and a tiny window shows the start of it" {
   expect is_notice(window.press(""), 40, 10)
   expect window.resize(10, 2).starts_with("Window too\nsmall.")
 }
+
+// Each step is from the one before: the help, a job, a refusal, each kind of question, a wrong
+// wall, the help again, a finished job and the payslip.
+const tour: List<Text> = ["", "\r", "\r", "1", "yv]m", "q", "nwa\r", "y", "?", "\ra\ry", "n"]
+
+// Friday has the most sockets to list, and is followed by the payslip.
+fn friday(columns: Int, rows: Int) -> Window {
+  var window = Window(columns, rows)
+  window.game = App.new(Week.new(1, :friday))
+  window.game.open_help()
+  window
+}
+
+test "every page is whole at 80 by 22, and gives way to the notice just below that" {
+  var window = friday(80, 22)
+  for keys in tour {
+    before = window.press(keys)
+    expect not before.contains("…") and not before.contains("too small")
+    if window.game.page is :workbench {
+      expect before.contains("+500mV") and before.contains("-500mV") and before.contains("$5*")
+    }
+
+    for (columns, rows) in [(79, 22), (80, 21), (79, 200), (200, 21)] {
+      expect is_notice(window.resize(columns, rows), columns, rows)
+    }
+
+    expect window.resize(80, 22) == before
+  }
+
+  expect window.game.page is :payslip
+}
+
+type Keys = List<u8> where it.size <= 8
+
+const keys_to_mash: List<Text> = "\x1b[A \x1b[B \x1b[C \x1b[D \x1b[H [ ] + - v m w a s d \t \r \x1b y n ? q 0 1 2 5 2y \ry qy".split(
+  ' '
+).map(keys => "{keys}")
+
+test "whatever is typed in a small window, the game goes on as if it had never shrunk" (
+  columns: u8,
+  rows: u8,
+  mashed: Keys,
+) {
+  (width, height) = each((Int(columns) % 80, Int(rows)), (Int(columns), Int(rows) % 22))
+  var window = friday(80, 24)
+  var undisturbed = Window { game: window.game, session: ui.Session.new((80, 24)) }
+  for keys in tour {
+    screen = undisturbed.press(keys)
+    expect window.press(keys) == screen
+    _ = window.resize(width, height)
+    for key in mashed { _ = window.press(keys_to_mash[key % keys_to_mash.size]) }
+    expect window.resize(80, 24) == screen and not window.session.has_quit()
+  }
+}
