@@ -9,6 +9,8 @@
 6. I win by opening the fault's spot, and in no other way.
 7. Until the job is over, I'm never shown the fault, or a trace that I haven't bought.
 8. A seed always has the same buildings, faults, traces, prices and par.
+9. Nothing is bought, opened or marked while the window is too small to show it, and resizing never
+   loses my game.
 
 ## Other rules
 - The fourth floor shares one branching cable, so a fault anywhere on it takes out the whole floor.
@@ -35,4 +37,7 @@
 - A repair after a wrong wall earns one star, and one that's over par earns two. Par is shown only
   after the job, when every trace is free to study.
 - Buying, opening and quitting a job each wait for `y`. Ctrl-C quits at once. Nothing is saved.
+- On every page, the notice for a small window gives the size that's needed and the size that it
+  has, and says that Ctrl-C quits. It wraps, and ends in … if it still doesn't fit. Even Ctrl-Z does
+  nothing there, and a question that was waiting is still waiting afterwards.
 - After Friday's payslip comes a new week, whose seed is one more, counting round at 100,000.

@@ -33,7 +33,8 @@ step 30 = 15 m   today -43.29   installed +44.51   change -87.79 mV
 
 ## Running it
 
-It's written in Stet, and wants a terminal of at least 80 by 24 whose font has braille.
+It's written in Stet, and needs a terminal of at least 80 columns by 22 rows whose font has braille.
+A smaller window shows only a notice, and every key but Ctrl-C does nothing until you enlarge it.
 
     stet build
     tmp/main                           # a new week of five jobs

@@ -31,7 +31,7 @@ test "the game outlasts a window of 1 by 1, and Ctrl-C quits from there" {
   Stdin.after(2s, "qy")
   Stdin.after(3s, "\x03")
   expect main() == 130 and Terminal.mode is :normal
-  expect Stdout.out.contains("too small")
+  expect Stdout.out.contains("small.")
 }
 
 test "Ctrl-Z gives the terminal back to the shell, but not while the window is too small" {

@@ -26,7 +26,7 @@ const key_rows: List<(Text, Text, Text, Text)> = [
   ("v", "overlay, difference, today", "? q", "this page, quit"),
 ]
 
-// This fits on a screen of 80 by 24.
+// This fits on a screen of 80 by 22.
 pub fn help() {
   ui.label("Echoes in the Wiring", style: styles.title)
   ui.label("")

@@ -10,6 +10,10 @@ import ./puzzle
 import ./scope_view { Flag }
 import ./styles
 
+// The smallest window that every page fits in.
+const min_columns = 80
+const min_rows = 22
+
 // This runs again after every key, so the state changes only inside a handler.
 pub fn show(edit app: App) {
   // The screen can't get at a secret by making the puzzle again from its seed, or by trying a
@@ -19,6 +23,14 @@ pub fn show(edit app: App) {
   claim never uses Job.open except [App.confirm]
   claim never uses App.confirm except [question_keys]
 
+  ui.with_size((columns, rows) => window(edit app, columns, rows))
+}
+
+fn window(edit app: App, columns: Size, rows: Size) {
+  // Nothing happens to a game that can't be seen.
+  claim if columns < 80 or rows < 22 { identical(app, old app) and ui.quit never called }
+
+  if columns < min_columns or rows < min_rows { return too_small(columns, rows) }
   match app.page {
     :workbench => workbench(edit app)
     :help => {
@@ -35,6 +47,14 @@ pub fn show(edit app: App) {
       if is_typed('q') { ui.quit() }
     }
   }
+}
+
+fn too_small(columns: Size, rows: Size) {
+  needed = "{min_columns} by {min_rows}"
+  ui.text("Window too small. It needs {needed}, and has {columns} by {rows}. Ctrl-C quits.")
+
+  // Otherwise term_ui would act on keys of its own, such as Ctrl-Z.
+  ui.intercept_keys(event => event is not :key(:char('c'), :ctrl))
 }
 
 fn workbench(edit app: App) {

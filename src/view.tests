@@ -97,7 +97,7 @@ fn stops(edit app: App, key: Str, rows: Int) -> List<Int> {
   }
 }
 
-type Rows = Int where 17 <= it <= 70
+type Rows = Int where 22 <= it <= 70
 
 test "[ and ] stop at every echo that's drawn, and nowhere else" (seed: u8, rows: Rows, knobs: u8) {
   var app = App.new(Week.new(seed, :monday))

@@ -72,7 +72,7 @@ test "the notice wraps, and a tiny window shows the start of it" {
 
 // Each step is from the one before: the help, a job, a refusal, each kind of question, a wrong
 // wall, the help again, a finished job and the payslip.
-const tour: List<Text> = ["", "\r", "\r", "1", "yv]m", "q", "nwa\r", "y", "?", "\ra\ry", "n"]
+const tour: List<Text> = ["", "\r", "\r", "1", "yv]m", "q", "nsa\r", "y", "?", "\ra\ry", "n"]
 
 // Friday has the most sockets to list, and is followed by the payslip.
 fn friday(columns: Int, rows: Int) -> Window {
@@ -88,7 +88,8 @@ test "every page is whole at 80 by 22, and gives way to the notice just below th
     before = window.press(keys)
     expect not before.contains("…") and not before.contains("too small")
     if window.game.page is :workbench {
-      expect before.contains("+500mV") and before.contains("-500mV") and before.contains("$5*")
+      expect before.contains("+500mV") and before.contains("-500mV")
+      expect before.contains(if window.game.job.is_over() { "✓*" } else { "$5*" })
     }
 
     for (columns, rows) in [(79, 22), (80, 21), (79, 200), (200, 21)] {
