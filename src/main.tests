@@ -10,6 +10,11 @@ with Env = FakeEnv.new(),
   Stdout, Console = FakeStdout.new(),
   Terminal = FakeTerminal.new()
 
+fn resize_after(time: Duration, columns: Int, rows: Int) {
+  Terminal.after(time, columns, rows)
+  Signals.after(time, :winch)
+}
+
 test "q and y quit, and the terminal is put back" {
   // If the q were lost, the program would rightly keep running.
   run_as_written()
@@ -27,7 +32,7 @@ test "Ctrl-C isn't a success" {
 test "the game outlasts a window of 1 by 1, and Ctrl-C quits from there" {
   run_as_written()
   (Terminal.columns, Terminal.rows) = (40, 10)
-  Terminal.after(1s, 1, 1)
+  resize_after(1s, 1, 1)
   Stdin.after(2s, "qy")
   Stdin.after(3s, "\x03")
   expect main() == 130 and Terminal.mode is :normal
@@ -44,6 +49,23 @@ test "Ctrl-Z gives the terminal back to the shell, but not while the window is t
 
   // This leaves the full screen, as quitting does too.
   expect Stdout.out.utf8_lossy().count("\x1b[?1049l") == suspensions + 1
+}
+
+// Asks to quit, shrinks the window, types the keys and enlarges it after the delay. Returns whether
+// y then quits, as it does only if the question is still waiting.
+fn question_outlasts(keys: Str, delay: Duration) -> Bool {
+  Stdin.after(1s, "q")
+  resize_after(2s, 79, 24)
+  Stdin.after(3s, keys)
+  resize_after(3s + delay, 80, 24)
+  Stdin.after(5s, "y")
+  Stdin.after(6s, "\x03")
+  main() == 0
+}
+
+test "an Escape at the notice isn't kept for when the window has grown" {
+  run_as_written()
+  expect question_outlasts("\x1b", 10ms)
 }
 
 test "the terminal is put back after SIGTERM" {
