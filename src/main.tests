@@ -68,6 +68,12 @@ test "an Escape at the notice isn't kept for when the window has grown" {
   expect question_outlasts("\x1b", 10ms)
 }
 
+test "no key at the notice acts later, however soon the window grows" {
+  run_as_written()
+  key = each("n", "\x1b", "\x1b[A", "\x1b[", "\x1bO", "\x1bn", "\x1b[200~n\x1b[201~")
+  expect question_outlasts(key.repeat(each(1..=3)), each(2ms, 49ms, 51ms, 1s))
+}
+
 test "the terminal is put back after SIGTERM" {
   run_as_written()  // If the signal were lost, the program would rightly keep running.
   Signals.after(1s, :term)
