@@ -14,6 +14,8 @@ import ./styles
 const min_columns = 80
 const min_rows = 22
 
+pub fn is_too_small(columns: Int, rows: Int) -> Bool { columns < min_columns or rows < min_rows }
+
 // This runs again after every key, so the state changes only inside a handler.
 pub fn show(edit app: App) {
   // The screen can't get at a secret by making the puzzle again from its seed, or by trying a
@@ -30,7 +32,7 @@ fn window(edit app: App, columns: Size, rows: Size) {
   // Nothing happens to a game that can't be seen.
   claim if columns < 80 or rows < 22 { identical(app, old app) and ui.quit never called }
 
-  if columns < min_columns or rows < min_rows { return too_small(columns, rows) }
+  if is_too_small(columns, rows) { return size_notice(columns, rows) }
   match app.page {
     :workbench => workbench(edit app)
     :help => {
@@ -49,7 +51,7 @@ fn window(edit app: App, columns: Size, rows: Size) {
   }
 }
 
-fn too_small(columns: Size, rows: Size) {
+fn size_notice(columns: Size, rows: Size) {
   needed = "{min_columns} by {min_rows}"
   ui.text("Window too small. It needs {needed}, and has {columns} by {rows}. Ctrl-C quits.")
 

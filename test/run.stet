@@ -1,6 +1,6 @@
 // Plays a whole week on the built program, PROGRAM, going only by what its screen shows.
 // The program picks the seed, since every week can be won this way. A failure prints the screen,
-// which has the seed at its top.
+// which has the seed at its top. The window starts too small, and is then enlarged.
 import exec
 import net
 import settings
@@ -33,14 +33,17 @@ fn main() {
   options = exec.Start {
     input: :terminal,
     output: :terminal,
-    rows: 24,
-    columns: 80,
+    rows: 10,
+    columns: 40,
     input_permit: exec.any_input(),
   }
 
   :started(child) = exec.start(program, options) else panic("it didn't start")
   terminal = Exec.stream(child, :input) else panic("it has no terminal")
-  var screen = tui.Pane.new(80, 24, 0)
+  var screen = tui.Pane.new(40, 10, 0)
+  wait_for(terminal, edit screen, "has 40 by 10. Ctrl-C quits.")
+  screen.resize(80, 24)
+  if Exec.resize(terminal, 24, 80) is not :done { panic("its window can't be enlarged") }
   wait_for(terminal, edit screen, "Press Enter to get to work.")
   terminal.add("\r".bytes)
   for day in ["Monday", "Tuesday", "Wednesday", "Thursday", "Friday"] {
