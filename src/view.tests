@@ -145,6 +145,32 @@ test "a socket with no record doesn't send me to the ?s before there are any" {
   expect screen_after(edit app, "0v]m1").contains("Look at each ?")
 }
 
+fn doubts_socket(screen: Str, number: Int) -> Bool {
+  screen.contains(
+    "No wall fits your marks. Doubt the mark on socket {number} first: it has no record."
+  )
+}
+
+test "a bad mark on a socket with no record is doubted there and at the cabinet" {
+  var app = App.new(Week.new(1, :wednesday))
+  expect doubts_socket(screen_after(edit app, "v]m1y{right.repeat(3)}m"), 1)
+  expect doubts_socket(screen_after(edit app, "0"), 1)
+  expect screen_after(edit app, "1m0").contains("5 walls fit.")
+}
+
+test "of two marked sockets with no record, the lower is doubted" {
+  var app = App.new(Week.new(1, :friday))
+  expect doubts_socket(screen_after(edit app, "5ym"), 5)
+  expect doubts_socket(screen_after(edit app, "3ym"), 3)
+  expect doubts_socket(screen_after(edit app, "m5"), 5)
+}
+
+test "a bad mark on a trace that has a record sends me to an earlier change" {
+  var app = monday()
+  advised = "No wall fits your marks. Raise the gain: is there an earlier, fainter change?"
+  expect screen_after(edit app, "m").contains(advised)
+}
+
 test "Escape declines a purchase, a wall or quitting" {
   var app = monday()
   before = screen_after(edit app, "wa")
