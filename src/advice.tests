@@ -25,3 +25,41 @@ test "a hint speaks only of suspects that there are" (seed: u8, day: Day, visits
     expect_true_hint(app)
   }
 }
+
+// Turns to each trace that's been bought, since the advice depends on which is shown.
+fn expect_the_right_doubt(edit app: App) {
+  starred = app.marks.keys().filter(number => app.job.reading(number)?.installed is none)
+  for number, offer in app.job.offers() {
+    if not offer.is_bought { continue }
+    app.choose_test_point(number)
+    text = line(app)
+    is_stuck = app.marks.has(number) and app.suspects().is_empty()
+    expect text.contains("No wall fits") == is_stuck and text.char_count() <= 80
+    expect text.contains("earlier") == (is_stuck and starred.is_empty())
+    for socket in 0..=5 {
+      expect text.contains("socket {socket}") == (is_stuck and starred.min() == socket)
+    }
+  }
+}
+
+test "with any traces marked, I'm sent to an earlier change only if none is a * socket's" (
+  seed: u8,
+  metres: [u8; 6],
+) {
+  start = App.new(Week.new(seed, each(Day.tuesday, :wednesday, :friday)))
+  count = start.job.offers().size
+  for subset in 0..(1 << count) {
+    var app = copy start
+
+    // The highest goes first, so that the first to be marked isn't the lowest.
+    for number in reverse 0..count {
+      if (subset >> number) % 2 == 0 { continue }
+      app.choose_test_point(number)
+      app.confirm()
+      app.scope.move_cursor_to(metres[number] % 40)
+      app.toggle_mark()
+    }
+
+    expect_the_right_doubt(edit app)
+  }
+}
