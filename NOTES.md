@@ -11,6 +11,7 @@
 8. A seed always has the same buildings, faults, traces, prices and par.
 9. Nothing is bought, opened or marked while the window is too small to show it, and resizing never
    loses my game.
+10. I'm never told to look for an earlier change while a mark on a `*` socket may be why no wall fits.
 
 ## Other rules
 - The fourth floor shares one branching cable, so a fault anywhere on it takes out the whole floor.
@@ -24,6 +25,8 @@
   Monday's with seed 122. Par ignores the trick.
 - The trace of a `*` socket, which has no record, needn't be readable. It's the true sum of its
   echoes, and a $5 gamble.
+- When the trace on the scope has a mark and no wall fits, the advice is to doubt the mark on the
+  lowest `*` socket that has one. If none has, it's to raise the gain and look for an earlier change.
 - There's one fault, in plain cable. The cabinet, sockets and junctions can't be opened, and trying
   is free. The spot has to be right to the metre.
 - The plan is accurate, and the fault is all that has changed since installation day.

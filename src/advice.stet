@@ -76,8 +76,17 @@ fn hint(app: App) -> Text {
   }
 
   match app.suspects().size {
-    0 => "No wall fits your marks. Raise the gain: is there an earlier, fainter change?"
+    0 => "No wall fits your marks. {first_doubt(app)}"
     1 => "One wall fits your marks. Tab points at it, and Enter opens it."
     count => "{count} walls fit. Which socket would best tell them apart? Press its number."
+  }
+}
+
+// A trace with no record shows no change at any gain, so a mark on one is only a guess.
+fn first_doubt(app: App) -> Text {
+  offers = app.job.offers()
+  match app.marks.keys().filter(number => not offers[number].has_record).min() {
+    some(number) => "Doubt the mark on socket {number} first: it has no record."
+    none => "Raise the gain: is there an earlier, fainter change?"
   }
 }
