@@ -24,7 +24,8 @@
   A building is kept even if that leaves one wall with nothing bought, as about 1 in 60 do, such as
   Monday's with seed 122. Par ignores the trick.
 - The trace of a `*` socket, which has no record, needn't be readable. It's the true sum of its
-  echoes, and a $5 gamble.
+  echoes, and a $5 gamble. The question that offers one says that it has no record, and that other
+  echoes may hide the fault's.
 - When the trace on the scope has a mark and no wall fits, the advice is to doubt the mark on the
   lowest `*` socket that has one. If none has, it's to raise the gain and look for an earlier change.
 - There's one fault, in plain cable. The cabinet, sockets and junctions can't be opened, and trying

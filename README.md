@@ -65,7 +65,9 @@ To try it, run `tmp/main --seed 1` and press Enter, then `v ] m`, `1 y ] m`, Tab
 A job pays $400, less the traces. A wrong wall costs $150, and a second one ends the job. You get
 three stars for intact walls if you keep to par, which is what the best choice of sockets costs with
 the worst luck. To beat par, notice which old echoes have vanished, or read one of the cheap sockets
-marked `*`, which have no trace from installation day. You can't get at the sockets drawn as `o`.
+marked `*`, which have no trace from installation day. Those are a $5 gamble, since other echoes may
+hide the fault's: the trace may point the other way at the fault, or show nothing there. You can't
+get at the sockets drawn as `o`.
 
 ## What's proved, and what's tested
 

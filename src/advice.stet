@@ -50,7 +50,7 @@ fn wording(app: App, question: Question) -> Text {
   match question {
     :buy(number) => {
       offer = app.job.offers()[number]
-      warning = if offer.has_record { "" } else { " It has no installation trace to compare." }
+      warning = if offer.has_record { "" } else { " No record. Other echoes may hide the fault's." }
       "Test from socket {number} for ${offer.price}?{warning}"
     }
     :open(spot) => {

@@ -133,7 +133,7 @@ test "a socket with no record says so before and after it's bought" {
 
   // Socket 3 is in the wall between 4B and 4C.
   expect screen.contains("3 4B Abara         $5*") and screen.contains("* no installation trace")
-  expect screen.contains("for $5? It has no installation trace to compare.  y/n")
+  expect screen.contains("for $5? No record. Other echoes may hide the fault's.  y/n")
   expect screen_after(edit app, "y").contains("No record here.")
   expect screen_after(edit app, "2").contains("Test from socket 2 for $30?  y/n")
 }
@@ -153,7 +153,9 @@ fn doubts_socket(screen: Str, number: Int) -> Bool {
 
 test "a bad mark on a socket with no record is doubted there and at the cabinet" {
   var app = App.new(Week.new(1, :wednesday))
-  expect doubts_socket(screen_after(edit app, "v]m1y{right.repeat(3)}m"), 1)
+  question = "Test from socket 1 for $5? No record. Other echoes may hide the fault's.  y/n"
+  expect screen_after(edit app, "v]m1").contains(question)
+  expect doubts_socket(screen_after(edit app, "y{right.repeat(3)}m"), 1)
   expect doubts_socket(screen_after(edit app, "0"), 1)
   expect screen_after(edit app, "1m0").contains("5 walls fit.")
 }
