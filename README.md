@@ -92,6 +92,8 @@ Proved, for calls that return:
   or on a trace that you haven't bought, and it gives out neither the fault nor par. The compiler
   checks that the screen makes a puzzle only for the next job, and buys or opens only through the
   keys that answer a question.
+- Given a size below 80 by 22, the screen changes nothing in the game, and doesn't quit it. That it's
+  given the window's true size as each key is typed is only tested.
 
 Checked on every building, which is drawn again if it fails. It's proved that no puzzle breaks these:
 - Every other spot is at a different distance than the fault, along the cable, from the cabinet or
@@ -112,6 +114,9 @@ Only tested:
   that `[` and `]` stop at just the echoes that are drawn, on short and tall screens.
 - That the screen gives nothing away. Tests play beside a decoy job, which has another fault and
   other unbought traces, and compare every glyph and color.
+- That every page is whole at 80 by 22, that a smaller window shows the notice, and that the game
+  comes back as it was, whatever was typed there.
+- The advice, with every set of traces marked, and that a seed's jobs stay the same, on 20 of them.
 - The keys, and that nothing panics. test/run.stet plays a whole week on the built program.
 
 ## The code
