@@ -12,6 +12,10 @@
 9. Nothing is bought, opened or marked while the window is too small to show it, and resizing never
    loses my game.
 10. I'm never told to look for an earlier change while a mark on a `*` socket may be why no wall fits.
+11. Every path that I'm shown is real, has exactly that length and that height, and is at least as
+    strong as each one that's left out.
+12. The paths and the rest add up to the height that they explain, apart from rounding.
+13. Until the job is over, the paths and their sum are the same wherever the fault is.
 
 ## Other rules
 - The fourth floor shares one branching cable, so a fault anywhere on it takes out the whole floor.
@@ -45,3 +49,26 @@
   has, and says that Ctrl-C quits. It wraps, and ends in … if it still doesn't fit. Even Ctrl-Z does
   nothing there, and a question that was waiting is still waiting afterwards.
 - After Friday's payslip comes a new week, whose seed is one more, counting round at 100,000.
+
+## Following an echo
+- Following is free, and each job starts with it off. It explains the echo at the cursor, on the
+  trace that's on the scope.
+- A path leaves the tester and first returns at exactly the cursor's step. It turns back only at a
+  junction, a socket or the fault. The same turns in another order are another path.
+- Paths are counted up to 99, even those that cancel or are too faint to show as more than 0. The
+  five strongest are shown one at a time, and with more than five, so is the sum of the rest.
+- Paths are ranked by their true heights, before any rounding. Equal ones always come in the same
+  order.
+- Moving the cursor, changing trace, `v`, finishing the job and turning following on all go back to
+  the strongest. A key that leaves the cursor and the trace as they were doesn't, but `v` does even
+  on a `*` socket.
+- While the job is on, the paths are the sound wiring's, in every view. A `*` socket also gets today's
+  height less their sum, as "unexplained", and its advice to look at each `?` names `e`.
+- Once the job is over they're today's, unless the scope plots the difference. Then they're the new
+  ones, which turn at the fault, and the lost ones, which passed through it and have their signs
+  reversed. A `*` socket never plots the difference.
+- A list of turns that doesn't fit is cut after a whole turn, and ends in …
+- A route is drawn in double lines, and a socket, `?`, `#` or `X` on it is underlined. A junction on
+  it keeps all of its arms.
+- Following takes two rows from the plot. Every echo that was drawn still gets a dot, so `[` and `]`
+  stop where they did.
