@@ -68,7 +68,7 @@ spec fn has_path(cables: Wiring, setup: Setup, spot: SpotId, to: SpotId, metres:
 
 // The sixths of a wave from `from` that `spot` sends on to `to`. This states the physics for the
 // claims, so it mustn't use Obstacle. A joint of n equal cables passes 2/n, and reflects 2/n - 1.
-spec fn share(cables: Wiring, setup: Setup, from: SpotId, spot: SpotId, to: SpotId) -> Int {
+pub spec fn share(cables: Wiring, setup: Setup, from: SpotId, spot: SpotId, to: SpotId) -> Int {
   claim to == from or result >= 0
 
   if spot == setup.tester or not cables.is_joined(spot, to) { return 0 }
@@ -80,6 +80,14 @@ spec fn share(cables: Wiring, setup: Setup, from: SpotId, spot: SpotId, to: Spot
   if spot == wiring.cabinet { return 0 }
   if cables.is_socket(spot) { return 3 }
   12 / cables.spots[spot].neighbors.size - if to == from { 6 } else { 0 }
+}
+
+// Works out `share`, for a wave that goes on to one of the spot's neighbors.
+pub fn sixths_sent(cables: Wiring, setup: Setup, from: SpotId, spot: SpotId, to: SpotId) -> Int {
+  claim if cables.is_joined(spot, to) { result == share(cables, setup, from, spot, to) }
+
+  obstacle = obstacle_at(cables, setup, spot)
+  if to == from { obstacle.reflects } else { obstacle.passes }
 }
 
 // The height of the wave that reaches `to` from `spot` at a time step.

@@ -68,7 +68,7 @@ fn sum_of_paths(cables: Wiring, setup: Setup) -> List<F64> {
 }
 
 // Returns some wiring, a socket or its cabinet, and a spot of plain cable.
-fn any_wiring(seed: u32) -> (Wiring, SpotId, SpotId) {
+pub fn any_wiring(seed: u32) -> (Wiring, SpotId, SpotId) {
   var rng = random.new(seed)
   loop {
     floor = Floor.generate(edit rng)
