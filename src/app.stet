@@ -1,5 +1,6 @@
 // The state of the interface, and what the player can do to it. It knows nothing about the screen.
 import ./floor { Direction, Point, east_wall, south_wall }
+import ./follow { Explanation, Subject }
 import ./job { Job, Refusal }
 import ./puzzle { TestPoint }
 import ./scope { Metres, Scope }
@@ -129,6 +130,17 @@ pub fn App.confirm(edit self) {
 
 pub fn App.jump_to_echo(edit self, direction: Int, reach: Size) {
   @scope.jump_to_echo(@reading(), direction, reach)
+}
+
+// Explains the echo at the cursor, if the player is following.
+pub fn App.explanation(self) -> Explanation? {
+  if not @scope.is_following { return none }
+  follow.explain(@job.cables(), @reading().spot, @subject(), 2 * @scope.cursor)
+}
+
+fn App.subject(self) -> Subject {
+  fault = @job.revealed_fault() else return :sound
+  if @scope.mode_for(@reading()) is :difference { :change(fault) } else { :today(fault) }
 }
 
 // A trace has one mark, which a second press in the same place removes.

@@ -21,6 +21,8 @@ pub type Scope {
   mode: Mode = :overlay,
   gain: Gain = 1,
   zoom: Zoom = 1,
+  // Whether the echo at the cursor is explained.
+  pub readonly is_following: Bool = false,
 }
 
 pub fn Scope.new() -> Scope { Scope {} }
@@ -33,6 +35,7 @@ pub fn Scope.move_cursor_to(edit self, metres: Int) { @cursor = metres.clamp(0, 
 pub fn Scope.turn_gain(edit self, clicks: Int) { @gain = Gain.of(@gain + clicks) else @gain }
 pub fn Scope.turn_zoom(edit self, clicks: Int) { @zoom = Zoom.of(@zoom + clicks) else @zoom }
 pub fn Scope.next_mode(edit self) { @mode = @mode.next }
+pub fn Scope.toggle_following(edit self) { @is_following = not @is_following }
 
 // With no record from installation day, there's only today's trace to show.
 pub fn Scope.mode_for(self, point: TestPoint) -> Mode {

@@ -130,7 +130,7 @@ pub fn readout(scope: Scope, point: TestPoint) -> Text {
   "{today}   installed {millivolts(installed[step])}   change {millivolts(change)} mV"
 }
 
-fn millivolts(height: Int) -> Text {
+pub fn millivolts(height: Int) -> Text {
   hundredths = (height.abs() + 5_000) / 10_000
   if hundredths == 0 { return "0" }
   "{if height < 0 { "-" } else { "+" }}{hundredths / 100}.{(hundredths % 100).zero_pad(2)}"

@@ -5,6 +5,7 @@ pub const plain = Style {}
 pub const faint = Style { dim: true }
 pub const title = Style { bold: true }
 pub const cable = Style { color: :numbered(173) }
+pub const route = Style { color: :green, bold: true }
 pub const cursor = Style { color: :cyan, bold: true }
 pub const signal = Style { color: :green }
 pub const today_only = Style { color: :yellow, bold: true }

@@ -3,6 +3,7 @@ import extra/term_ui as ui
 import extra/tui { Run }
 import ./advice
 import ./app { App }
+import ./follow_view
 import ./job { Job }
 import ./pages
 import ./plan_view
@@ -67,6 +68,7 @@ fn workbench(edit app: App) {
   })
 
   reach = oscilloscope(app)
+  if app.explanation() is some(explanation) { follow_view.show(app, explanation) }
   ui.label(
     advice.line(app),
     style: if app.question is none { styles.plain } else { styles.question },
@@ -108,6 +110,7 @@ fn scope_keys(edit app: App, reach: Size) {
   if is_typed('+') or is_typed('=') { app.scope.turn_zoom(1) }
   if is_typed('-') { app.scope.turn_zoom(-1) }
   if is_typed('v') { app.scope.next_mode() }
+  if is_typed('e') { app.scope.toggle_following() }
   if is_typed('m') { app.toggle_mark() }
   for number, digit in "0123456789".char_list() {
     if is_typed(digit) { app.choose_test_point(number) }

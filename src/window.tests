@@ -1,26 +1,27 @@
 // Plays in a window that's resized. One Session lasts through each test, as it does in a game.
 import extra/term_ui as ui
 import ./app { App }
+import ./puzzle { Day }
 import ./view
 import ./week { Week }
 
-type Window { game: App, session: ui.Session }
+pub type Window { game: App, session: ui.Session }
 
 // Starts as `--seed 1` does, on the help.
-fn Window.new(columns: Int, rows: Int) -> Window {
-  var game = App.new(Week.new(1, :monday))
+pub fn Window.new(columns: Int, rows: Int, day: Day = :monday) -> Window {
+  var game = App.new(Week.new(1, day))
   game.open_help()
   Window { game, session: ui.Session.new((columns, rows)) }
 }
 
 // Returns the text on the screen after these keys are typed.
-fn Window.press(edit self, keys: Str) -> Text {
+pub fn Window.press(edit self, keys: Str) -> Text {
   edit game = @game
   @session.send_keys(keys)
   @session.render((edit provider) => with ui.View = edit provider { view.show(edit game) }).text()
 }
 
-fn Window.resize(edit self, columns: Int, rows: Int) -> Text {
+pub fn Window.resize(edit self, columns: Int, rows: Int) -> Text {
   @session.resize((columns, rows))
   @press("")
 }
@@ -75,12 +76,7 @@ test "the notice wraps, and a tiny window shows the start of it" {
 const tour: List<Text> = ["", "\r", "\r", "1", "yv]m", "q", "nsa\r", "y", "?", "\ra\ry", "n"]
 
 // Friday has the most sockets to list, and is followed by the payslip.
-fn friday(columns: Int, rows: Int) -> Window {
-  var window = Window(columns, rows)
-  window.game = App.new(Week.new(1, :friday))
-  window.game.open_help()
-  window
-}
+fn friday(columns: Int, rows: Int) -> Window { Window(columns, rows, :friday) }
 
 test "every page is whole at 80 by 22, and gives way to the notice just below that" {
   var window = friday(80, 22)
