@@ -2,6 +2,7 @@
 import ./floor { Direction, Point, east_wall, south_wall }
 import ./follow { Explanation, Subject }
 import ./job { Job, Refusal }
+import ./paths { EchoPath }
 import ./puzzle { TestPoint }
 import ./scope { Metres, Scope }
 import ./week { Week }
@@ -74,7 +75,9 @@ pub fn App.choose_test_point(edit self, number: Size) {
 fn App.select(edit self, number: Size) {
   proved require @job.is_on_show(number)
 
-  if number != @selected { @scope.move_cursor_to(@marks.get(number) else 0) }
+  if number == @selected { return }
+  @scope.move_cursor_to(@marks.get(number) else 0)
+  @scope.show_strongest_path()
   @selected = number
 }
 
@@ -122,7 +125,7 @@ pub fn App.confirm(edit self) {
         panic("the question is asked only about a wall that can be opened")
       }
 
-      if not @job.is_over() { @notice = :wrong_wall }
+      if @job.is_over() { @scope.show_strongest_path() } else { @notice = :wrong_wall }
     }
     :quit => @wants_to_quit = true
   }
@@ -141,6 +144,17 @@ pub fn App.explanation(self) -> Explanation? {
 fn App.subject(self) -> Subject {
   fault = @job.revealed_fault() else return :sound
   if @scope.mode_for(@reading()) is :difference { :change(fault) } else { :today(fault) }
+}
+
+// `direction` is 1 for the next weaker path, or -1 for the next stronger.
+pub fn App.step_through_paths(edit self, direction: Int) {
+  explanation = @explanation() else return
+  @scope.turn_path(direction, explanation.found.strongest.size)
+}
+
+pub fn App.shown_path(self, explanation: Explanation) -> read EchoPath? {
+  if explanation.found.strongest.is_empty() { return none }
+  explanation.found.strongest[@scope.path]
 }
 
 // A trace has one mark, which a second press in the same place removes.

@@ -13,7 +13,7 @@ pub const rows = 2
 pub fn show(app: App, explanation: Explanation) {
   ui.with_size(height: :fixed(rows), (columns, _) => {
     ui.label(summary(explanation))
-    if explanation.found.strongest.first() is some(path) {
+    if app.shown_path(explanation) is some(path) {
       ui.label(path_line(app, path, columns), style: styles.route)
     }
   })
@@ -45,7 +45,7 @@ fn path_line(app: App, path: EchoPath, columns: Size) -> Text {
     :lost(_) => ("lost, ", "turned")
   }
 
-  start = "Path 1: {label}{millivolts(path.height)} mV, {verb} at "
+  start = "Path {app.scope.path + 1}: {label}{millivolts(path.height)} mV, {verb} at "
   start + fitted(follow.turns(path).map(spot => turn(app, spot)), columns - start.size)
 }
 

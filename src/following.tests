@@ -3,6 +3,7 @@ import ./puzzle { Day }
 import ./window { Window }
 
 const right = "\x1b[C"
+const left = "\x1b[D"
 
 // Starts as `--seed 1` does, and leaves the help.
 fn new_game(day: Day = :monday) -> Window {
@@ -92,4 +93,77 @@ test "the plan, the trace, its heights and the advice stay in view" {
   expect after[0] == before[0] and after[10] == before[10]
   expect after[11].contains("+500mV") and after[14].contains("-500mV")
   expect after[15..18] == before[17..20] and after[20..] == before[20..]
+}
+
+fn path_after(edit game: Window, keys: Str) -> Text { lines_after(edit game, keys).1 }
+
+test ". and , step through the paths, and stop at the ends" {
+  var game = new_game()
+  first = game.press("e{right.repeat(10)}")
+  expect game.press(",") == first
+
+  (second, third) = (path_after(edit game, "."), path_after(edit game, "."))
+  expect second.starts_with("Path 2: -49.38 mV") and third.starts_with("Path 3: -49.38 mV")
+  expect [second, third].map(line => "{line.cut_text("turns at ").1 else ""}").sorted()
+    == ["junction 5 m, socket 6 m", "socket 6 m, junction 5 m"]
+
+  expect path_after(edit game, ".") == third and path_after(edit game, ",") == second
+  expect game.press("{right}{left}") == first
+}
+
+// Steps from the strongest path to the last that's shown, and returns the start of each line.
+fn heights_after(edit game: Window, keys: Str) -> List<Text> {
+  var heights = List<Text>(), line = path_after(edit game, keys)
+  loop {
+    heights.push(line.cut_text(" mV").0.trim_prefix("Path {heights.size + 1}: "))
+    next = path_after(edit game, ".")
+    if next == line { return heights }
+    line = next
+  }
+}
+
+test "the five strongest come in order, whatever their sign" {
+  var game = new_game()
+  expect heights_after(edit game, "v]e") == ["+32.92", "+32.92", "-16.46", "-16.46", "+8.23"]
+  for _ in 0..5 { expect not path_after(edit game, ",").contains("fault") }
+  expect heights_after(edit game, "m1y]m\t\ry0{right.repeat(8)}")
+    == ["lost, -43.90", "new, +6.50", "new, +6.50", "new, -3.25", "new, -3.25"]
+}
+
+test "moving the cursor, changing trace or view, or finishing the job goes back to the strongest" {
+  var game = new_game()
+
+  // Both traces have their marks at 15 m, so changing trace doesn't move the cursor.
+  expect path_after(edit game, "1y{right.repeat(15)}m0{right.repeat(15)}me..").starts_with("Path 3")
+  keys = each(right, left, "]", "[", "\x1b[H{right.repeat(15)}", "v", "10", "ee", "wa\rya\ry")
+  expect path_after(edit game, keys).starts_with("Path 1")
+}
+
+test "other keys leave the path that's shown" {
+  var game = new_game()
+  third = path_after(edit game, "v]me..")
+  keys = each("\x1b[A", "+", "m", "0", "9", "\t", "w", "\r", "wa\ry", "2n", "qn", "?.e\r", "n")
+  expect path_after(edit game, keys) == third and third.starts_with("Path 3")
+}
+
+test "so does pushing the cursor against the end of the trace" {
+  var game = new_game()
+  expect path_after(edit game, "{right.repeat(127)}e.{right}]").starts_with("Path 2")
+}
+
+test ". and , do nothing while following is off" {
+  var game = new_game()
+  before = game.press(right.repeat(10))
+  expect game.press("..,") == before and path_after(edit game, "e").starts_with("Path 1")
+}
+
+test "following waits for a question, and for a window that's too small" {
+  var game = new_game()
+  second = game.press("e{right.repeat(10)}.")
+  asking = game.press("1")
+  expect asking.contains("Test from socket 1 for $30?  y/n") and asking.contains("Path 2")
+  for key in ["e", ".", ","] { expect game.press(key) == asking }
+  _ = game.resize(79, 22)
+  _ = game.press("e.")
+  expect game.resize(80, 22) == asking and game.press("n") == second
 }

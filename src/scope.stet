@@ -23,6 +23,8 @@ pub type Scope {
   zoom: Zoom = 1,
   // Whether the echo at the cursor is explained.
   pub readonly is_following: Bool = false,
+  // Which of that echo's paths is shown. The strongest is 0.
+  pub readonly path: Size = 0,
 }
 
 pub fn Scope.new() -> Scope { Scope {} }
@@ -31,11 +33,30 @@ pub fn Scope.full_scale_millivolts(self) -> Int { full_scales[@gain] }
 pub fn Scope.dots_per_metre(self) -> Int { 1 << @zoom }
 
 // Each knob stops at its ends.
-pub fn Scope.move_cursor_to(edit self, metres: Int) { @cursor = metres.clamp(0, last_metre) }
+pub fn Scope.move_cursor_to(edit self, metres: Int) {
+  cursor = metres.clamp(0, last_metre)
+  if cursor != @cursor { @show_strongest_path() }
+  @cursor = cursor
+}
+
 pub fn Scope.turn_gain(edit self, clicks: Int) { @gain = Gain.of(@gain + clicks) else @gain }
 pub fn Scope.turn_zoom(edit self, clicks: Int) { @zoom = Zoom.of(@zoom + clicks) else @zoom }
-pub fn Scope.next_mode(edit self) { @mode = @mode.next }
-pub fn Scope.toggle_following(edit self) { @is_following = not @is_following }
+
+pub fn Scope.turn_path(edit self, clicks: Int, path_count: Size) {
+  if 0 <= @path + clicks < path_count { @path += clicks }
+}
+
+pub fn Scope.show_strongest_path(edit self) { @path = 0 }
+
+pub fn Scope.next_mode(edit self) {
+  @mode = @mode.next
+  @show_strongest_path()
+}
+
+pub fn Scope.toggle_following(edit self) {
+  @is_following = not @is_following
+  @show_strongest_path()
+}
 
 // With no record from installation day, there's only today's trace to show.
 pub fn Scope.mode_for(self, point: TestPoint) -> Mode {

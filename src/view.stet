@@ -111,6 +111,8 @@ fn scope_keys(edit app: App, reach: Size) {
   if is_typed('-') { app.scope.turn_zoom(-1) }
   if is_typed('v') { app.scope.next_mode() }
   if is_typed('e') { app.scope.toggle_following() }
+  if is_typed(',') { app.step_through_paths(-1) }
+  if is_typed('.') { app.step_through_paths(1) }
   if is_typed('m') { app.toggle_mark() }
   for number, digit in "0123456789".char_list() {
     if is_typed(digit) { app.choose_test_point(number) }
@@ -157,6 +159,7 @@ fn test_point_list(app: App) {
   }
 
   ui.spacer()
+  if app.scope.is_following { ui.label(", stronger  . weaker", style: styles.faint) }
   if app.pointed_spot() is some(spot) {
     ui.label("[ ] is {app.reading().distances[spot]} m from {app.selected}", style: styles.faint)
   }

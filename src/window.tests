@@ -100,7 +100,7 @@ test "every page is whole at 80 by 22, and gives way to the notice just below th
 
 type Keys = List<u8> where it.size <= 8
 
-const keys_to_mash: List<Text> = "\x1b[A \x1b[B \x1b[C \x1b[D \x1b[H [ ] + - v m w a s d \t \r \x1b y n ? q 0 1 2 5 2y \ry qy".split(
+const keys_to_mash: List<Text> = "\x1b[A \x1b[B \x1b[C \x1b[D \x1b[H [ ] + - v e . , m w a s d \t \r \x1b y n ? q 0 1 2 5 2y \ry qy".split(
   ' '
 ).map(keys => "{keys}")
 
