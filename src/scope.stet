@@ -82,12 +82,19 @@ fn Scope.dots(self, height: Int, reach: Size) -> Int {
   min((height.abs() * reach + full_scale / 2) / full_scale, reach) * height.sign()
 }
 
+// On a plot that's been squeezed from `full_reach`, an echo that had any dots keeps at least one.
+fn Scope.squeezed_dots(self, height: Int, reach: Size, full_reach: Size) -> Int {
+  dots = @dots(height, reach)
+  if dots == 0 { @dots(height, full_reach).sign() } else { dots }
+}
+
 // Returns `heights` in dots. Cutting off or rounding can make two heights look equal, so if their
 // difference would show at this gain, the smaller one loses a dot.
-pub fn Scope.bars(self, point: TestPoint, step: Size, reach: Size) -> (Int, Int) {
+pub fn Scope.bars(self, point: TestPoint, step: Size, reach: Size, full_reach: Size) -> (Int, Int) {
   (front_height, back_height) = @heights(point, step)
-  (front, back) = (@dots(front_height, reach), @dots(back_height, reach))
-  if front != back or @dots(front_height - back_height, reach) == 0 { return (front, back) }
+  front = @squeezed_dots(front_height, reach, full_reach)
+  back = @squeezed_dots(back_height, reach, full_reach)
+  if front != back or @dots(front_height - back_height, full_reach) == 0 { return (front, back) }
   shorter = front - front.sign()
   if front_height.abs() > back_height.abs() { (front, shorter) } else { (shorter, back) }
 }
@@ -97,7 +104,7 @@ pub fn Scope.bars(self, point: TestPoint, step: Size, reach: Size) -> (Int, Int)
 pub fn Scope.jump_to_echo(edit self, point: TestPoint, direction: Int, reach: Size) {
   var metres = @cursor + direction
   while 0 <= metres <= last_metre {
-    if @bars(point, 2 * metres, reach) != (0, 0) { return @move_cursor_to(metres) }
+    if @bars(point, 2 * metres, reach, reach) != (0, 0) { return @move_cursor_to(metres) }
     metres += direction
   }
 }

@@ -39,13 +39,17 @@ pub fn reach(rows: Size) -> Size { max(2 * (rows - ruler_rows) - 1, 0) }
 // A symbol on the ruler.
 pub data Flag { metres: Int, symbol: Text }
 
-pub fn draw(edit frame: Frame, scope: Scope, point: TestPoint, flags: [Flag]) {
+// A frame that has lent some of its rows to other things still shows the same echoes.
+pub fn draw(edit frame: Frame, scope: Scope, point: TestPoint, flags: [Flag], lent_rows: Size = 0) {
   if frame.columns <= gutter or frame.rows <= ruler_rows { return }
   window = Window(scope, frame.columns - gutter, frame.rows - ruler_rows)
   cursor = window.column_of(scope.cursor) else panic("the window follows the cursor")
   for row in 0..window.rows { frame.put(cursor, row, "┊", styles.cursor) }
+  full_reach = reach(frame.rows + lent_rows)
   for column in 0..window.columns {
-    for row in 0..window.rows { draw_cell(edit frame, window, scope, point, column, row) }
+    for row in 0..window.rows {
+      draw_cell(edit frame, window, scope, point, column, row, full_reach)
+    }
   }
 
   limit = scope.full_scale_millivolts()
@@ -73,12 +77,13 @@ fn draw_cell(
   point: TestPoint,
   column: Int,
   row: Int,
+  full_reach: Size,
 ) {
   baseline = 2 * window.rows
   var front = 0, back = 0
   for side in 0..2 {
     step = (2 * (window.scrolled + column) + side) * 2 / window.dots_per_metre
-    (front_bar, back_bar) = scope.bars(point, step, reach(frame.rows))
+    (front_bar, back_bar) = scope.bars(point, step, reach(frame.rows), full_reach)
     front |= bar_bits(side, baseline - 4 * row, front_bar)
     back |= bar_bits(side, baseline - 4 * row, back_bar)
   }

@@ -138,9 +138,9 @@ test "the readout's change is today less installation day, rounded to a hundredt
 }
 
 // Returns the colors of the cells that show more than a silent trace would.
-fn echo_styles(knobs: Scope, point: TestPoint, rows: Int) -> List<Style> {
+fn echo_styles(knobs: Scope, point: TestPoint, rows: Int, lent_rows: Size) -> List<Style> {
   var frame = Frame.new((20, rows)), silence = Frame.new((20, rows))
-  draw(edit frame, knobs, point, [])
+  draw(edit frame, knobs, point, [], lent_rows)
   draw(edit silence, knobs, echo_at(0, 0, 0), [])
   silent_cells = cells.of(silence)
   var found = List<Style>()
@@ -155,7 +155,7 @@ fn echo_styles(knobs: Scope, point: TestPoint, rows: Int) -> List<Style> {
 
 test "the overlay calls an echo the same only if the difference shows nothing there" (seed: u32) {
   var rng = random.new(seed)
-  (metres, rows) = (rng.between(0, 127), rng.between(3, 40))
+  (metres, rows, lent_rows) = (rng.between(0, 127), rng.between(3, 40), each(0, 2))
   installed = rng.between(-500_000_000, 500_000_000) >> rng.below(10)
   today = installed + (rng.between(-500_000_000, 500_000_000) >> rng.below(10))
   (point, unchanged) = (echo_at(metres, today, installed), echo_at(metres, today, today))
@@ -166,13 +166,16 @@ test "the overlay calls an echo the same only if the difference shows nothing th
   for _ in 0..10 {
     var difference = copy overlay
     difference.next_mode()
-    colors = echo_styles(overlay, point, rows)
-    if not echo_styles(difference, point, rows).is_empty() { expect colors != [styles.signal] }
+    colors = echo_styles(overlay, point, rows, lent_rows)
+    if not echo_styles(difference, point, rows, lent_rows).is_empty() {
+      expect colors != [styles.signal]
+    }
+
     if today.sign() == installed.sign() {
       expect colors.all(color => color == styles.signal or color == taller)
     }
 
-    expect echo_styles(overlay, unchanged, rows).all(color => color == styles.signal)
+    expect echo_styles(overlay, unchanged, rows, lent_rows).all(color => color == styles.signal)
     overlay.turn_gain(1)
   }
 }

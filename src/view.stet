@@ -165,7 +165,8 @@ fn test_point_list(app: App) {
   }
 }
 
-// Returns how many dots its plot reaches each way, which depends on the terminal's height.
+// Returns how many dots its plot reaches each way with following off, which depends on the
+// terminal's height.
 fn oscilloscope(app: App) -> Size {
   point = app.reading()
   mode = app.scope.mode_for(point)
@@ -184,10 +185,11 @@ fn oscilloscope(app: App) -> Size {
     flags.push(Flag { metres: point.distances[fault.spot], symbol: "X" })
   }
 
+  lent_rows: Size = if app.scope.is_following { follow_view.rows } else { 0 }
   var reach: Size = 0
   ui.with_size((_, rows) => {
-    reach = scope_view.reach(rows)
-    ui.canvas((edit frame) => scope_view.draw(edit frame, app.scope, point, flags))
+    reach = scope_view.reach(rows + lent_rows)
+    ui.canvas((edit frame) => scope_view.draw(edit frame, app.scope, point, flags, lent_rows))
   })
 
   ui.label(scope_view.readout(app.scope, point), style: styles.cursor)

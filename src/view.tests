@@ -79,8 +79,8 @@ test "] goes by the screen's new height, even straight after a resize or the hel
 }
 
 // Reads the first 72 m off the screen, whose cursor has to be at the start.
-fn drawn_echoes(frame: Frame) -> List<Int> {
-  plot = cells.of(frame)[11..frame.rows - 5]
+fn drawn_echoes(frame: Frame, rows_below: Int = 5) -> List<Int> {
+  plot = cells.of(frame)[11..frame.rows - rows_below]
   List.filled_by(72, metres => Int(metres)).filter(metres => {
     plot.any(row => row[8 + metres].glyph is not ' ' | '┊' | '⠉' | '⠤')
   })
@@ -106,6 +106,29 @@ test "[ and ] stop at every echo that's drawn, and nowhere else" (seed: u8, rows
   expect stops(edit app, "]", rows) == drawn
   app.scope.move_cursor_to(72)
   expect stops(edit app, "[", rows) == drawn.reversed()
+}
+
+test "following changes neither the echoes that are drawn nor where [ and ] stop" (
+  seed: u8,
+  rows: Rows,
+  knobs: u8,
+) {
+  var app = App.new(Week.new(seed, :monday))
+  drawn =
+    drawn_echoes(frame_after(edit app, "v".repeat(knobs % 3) + down + up.repeat(knobs % 10), rows))
+  expect drawn_echoes(frame_after(edit app, "e", rows), rows_below: 7) == drawn
+  expect stops(edit app, "]", rows) == drawn
+  app.scope.move_cursor_to(72)
+  expect stops(edit app, "[", rows) == drawn.reversed()
+}
+
+test "] stops at the same faint echo straight after e, on or off" {
+  var app = monday()
+  _ = frame_after(edit app, each("", "e") + right.repeat(10), rows: 22)
+  var other = copy app
+  _ = frame_after(edit app, "]]]]]]]]", rows: 22)
+  _ = frame_after(edit other, "e]e]e]e]e]e]e]e]", rows: 22)
+  expect app.scope.cursor == other.scope.cursor
 }
 
 test "the legend has the trace's colors, and the list highlights the trace's socket" {
