@@ -167,3 +167,42 @@ test "following waits for a question, and for a window that's too small" {
   _ = game.press("e.")
   expect game.resize(80, 22) == asking and game.press("n") == second
 }
+
+fn plan_after(edit game: Window, keys: Str) -> List<Text> {
+  game.press(keys)
+    .lines()[1..10]
+    .map(line => line.char_list()[1..54].map(glyph => "{glyph}").join(""))
+}
+
+test "the route to socket 2 is its cable, and no other" {
+  var game = new_game()
+  expect plan_after(edit game, "e{right.repeat(6)}") == [
+    "┌───────────┏━━━━━━━━━━━━━1─┬─────────┬─────────────┐",
+    "│ 4A        ┃ 4B            │ 4C      │ 4D          │",
+    "│ Eriksen   ┃ Rossi         │ Costa   │ Haddad      │",
+    "┏━━━━━━━━━━━┻━━━━━┳━━━━━━━╦═════════2─┴─────────────┤",
+    "┃                 ┃      [0]                        │",
+    "┃───────────┬─────┗━━━━━o─┬───────────┬─────────────┤",
+    "┃ 4E        │ 4F          │ 4G        │ 4H          │",
+    "┃ Mbeki     │ Kowal       │ Dubois    │ Tanaka      │",
+    "┗━━━━━━━o───┴─────────────┴───────────┴─────────────┘",
+  ]
+}
+
+test "the route to 4E runs through a ?, and the next path has its own" {
+  var game = new_game()
+  plan = plan_after(edit game, "v]em{right.repeat(8)}")
+  expect plan == [
+    "┌───────────┏━━━━━━━?━━━━━1─┬─────────┬─────────────┐",
+    "│ 4A        ┃ 4B            │ 4C      │ 4D          │",
+    "│ Eriksen   ┃ Rossi         │ Costa   │ Haddad      │",
+    "╔═══════════╩═════╦═══════╦━━━━━━━━━2─┴─────────────┤",
+    "?                 ┃      [0]                        │",
+    "║───────────┬─────┗━━━━━o─┬───────────┬─────────────┤",
+    "║ 4E        │ 4F          │ 4G        │ 4H          │",
+    "║ Mbeki     │ Kowal       │ Dubois    │ Tanaka      │",
+    "╚═══════o───┴─────────────┴───────────┴─────────────┘",
+  ]
+
+  expect plan_after(edit game, ".") != plan and plan_after(edit game, ",") == plan
+}

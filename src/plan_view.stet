@@ -1,5 +1,5 @@
 // Draws the wiring plan. A metre is one row or two columns, which makes it about square.
-import extra/tui { Frame, Run }
+import extra/tui { Frame, Run, Style }
 import ./app { App }
 import ./floor { Direction, Floor, Point, east_wall, south_wall }
 import ./styles
@@ -14,10 +14,16 @@ pub const rows = south_wall + 1
 const wall_glyphs = " ╵╶└╷│┌├╴┘─┴┐┤┬┼".char_list()
 const cable_glyphs = " ╹╺┗╻┃┏┣╸┛━┻┓┫┳╋".char_list()
 
-pub fn draw(edit frame: Frame, app: App) {
+// The cable's ends have symbols, so a route needs no half lines.
+const route_glyphs = " ║═╚║║╔╠═╝═╩╗╣╦╬".char_list()
+
+const east_and_west = 2 + 8
+
+// `route` has the spots of the path that's being followed, if there is one.
+pub fn draw(edit frame: Frame, app: App, route: [SpotId] = []) {
   draw_flats(edit frame, app.job.floor())
   draw_walls(edit frame, app.job.floor())
-  draw_cables(edit frame, app)
+  draw_cables(edit frame, app, route)
   frame.put(column_of(app.pointer) - 1, app.pointer.y, "[", styles.title)
   frame.put(column_of(app.pointer) + 1, app.pointer.y, "]", styles.title)
 }
@@ -46,28 +52,29 @@ fn draw_walls(edit frame: Frame, floor: Floor) {
 
 // The spots that are as far away as the scope's cursor light up, to show where an echo there could
 // have come from.
-fn draw_cables(edit frame: Frame, app: App) {
+fn draw_cables(edit frame: Frame, app: App, route: [SpotId]) {
   cables = app.job.cables()
   symbols = symbols_by_spot(app)
   for id, spot in cables.spots {
     joined = spot.neighbors.map(next => cables.spots[next].at)
-    line = Run {
-      text: "{cable_glyphs[exits(spot.at, next => joined.has(next))]}",
-      style: styles.cable,
-    }
+    is_on_route = route.has(id)
+    symbol = symbols.get(id) else line(exits(spot.at, next => joined.has(next)), is_on_route)
+    style = if app.reading().distances[id] == app.scope.cursor { styles.lit } else { symbol.style }
+    underline = is_on_route and symbols.has(id)
+    frame.put(column_of(spot.at), spot.at.y, symbol.text, Style { ..style, underline })
 
-    symbol = symbols.get(id) else line
-    is_lit = app.reading().distances[id] == app.scope.cursor
-    frame.put(
-      column_of(spot.at),
-      spot.at.y,
-      symbol.text,
-      if is_lit { styles.lit } else { symbol.style },
-    )
-    if joined.has(spot.at.toward(:east)) {
-      frame.put(column_of(spot.at) + 1, spot.at.y, "━", styles.cable)
-    }
+    east = joined.find(spot.at.toward(:east)) else continue
+    between = line(east_and_west, is_on_route and route.has(spot.neighbors[east]))
+    frame.put(column_of(spot.at) + 1, spot.at.y, between.text, between.style)
   }
+}
+
+fn line(directions: Int, is_on_route: Bool) -> Run {
+  if is_on_route {
+    return Run { text: "{route_glyphs[directions]}", style: styles.route }
+  }
+
+  Run { text: "{cable_glyphs[directions]}", style: styles.cable }
 }
 
 // Returns what to draw in place of the cable. Later symbols replace earlier ones.

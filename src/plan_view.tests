@@ -3,9 +3,9 @@ import ./cells { Cell }
 import ./puzzle { Day }
 import ./week { Week }
 
-fn drawn(app: App) -> List<List<Cell>> {
+fn drawn(app: App, route: [SpotId] = []) -> List<List<Cell>> {
   var frame = Frame.new((columns, rows))
-  draw(edit frame, app)
+  draw(edit frame, app, route)
   cells.of(frame)
 }
 
@@ -127,5 +127,57 @@ test "a ? stands on each suspect, and nowhere else" {
     for id, spot in app.job.cables().spots {
       expect (plan[spot.at.y][1 + 2 * spot.at.x].glyph == '?') == suspects.has(id)
     }
+  }
+}
+
+const double_lines = "║═╚╔╗╝╠╦╣╩╬".char_list()
+
+// Each heavy line on the route is doubled, each symbol on it is underlined, and nothing else
+// changes.
+fn expect_true_route(app: App, route: [SpotId]) {
+  points = route.map(spot => app.job.cables().spots[spot].at)
+  (before, after) = (drawn(app), drawn(app, route))
+  for y, row in before {
+    for column, cell in row {
+      // A column between two spots is on the route if both of them are.
+      is_on_route =
+        column > 0 and [(column - 1) / 2, column / 2].all(x => points.has(Point { x, y }))
+      if not is_on_route or cell.glyph is '[' | ']' {
+        expect after[y][column] == cell
+      } else if heavy_lines.find(cell.glyph) is some(shape) {
+        expect after[y][column].glyph == double_lines[shape]
+        expect (after[y][column].style == styles.lit) == (cell.style == styles.lit)
+      } else {
+        expect after[y][column] == Cell { ..cell, style: Style { ..cell.style, underline: true } }
+      }
+    }
+  }
+}
+
+test "a route is doubled, and hides no symbol, lit spot or pointer" (
+  seed: u8,
+  day: Day,
+  metres: u8,
+  walls: u8,
+) {
+  var app = App.new(Week.new(seed, day))
+  app.scope.move_cursor_to(day.depth)
+  app.toggle_mark()
+  for _ in 0..walls % 3 {
+    app.point_at_next_suspect()
+    app.ask_to_open()
+    app.confirm()
+  }
+
+  app.scope.toggle_following()
+  app.scope.move_cursor_to(metres % 128)
+  explanation = app.explanation() else panic("following is on")
+  for path in explanation.found.strongest { expect_true_route(app, path.route) }
+}
+
+test "so is a route through every shape of cable" {
+  for seed in 1..=15 {
+    app = App.new(Week.new(seed, :wednesday))
+    expect_true_route(app, List.filled_by(app.job.cables().spots.size, spot => spot))
   }
 }

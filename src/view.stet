@@ -3,6 +3,7 @@ import extra/term_ui as ui
 import extra/tui { Run }
 import ./advice
 import ./app { App }
+import ./follow { Explanation }
 import ./follow_view
 import ./job { Job }
 import ./pages
@@ -61,14 +62,15 @@ fn size_notice(columns: Size, rows: Size) {
 }
 
 fn workbench(edit app: App) {
+  explanation = app.explanation()
   header(app)
   ui.row(height: :fixed(plan_view.rows), gap: 1, () => {
-    ui.canvas(width: :fixed(plan_view.columns), (edit frame) => plan_view.draw(edit frame, app))
+    plan(app, explanation)
     ui.column(width: :fill, () => test_point_list(app))
   })
 
   reach = oscilloscope(app)
-  if app.explanation() is some(explanation) { follow_view.show(app, explanation) }
+  if explanation is some(echo) { follow_view.show(app, echo) }
   ui.label(
     advice.line(app),
     style: if app.question is none { styles.plain } else { styles.question },
@@ -134,6 +136,16 @@ fn header(app: App) {
     ui.label("   {app.week.today.title}, seed {app.week.seed}", style: styles.faint)
     ui.spacer()
     ui.label("Pay ${app.job.earnings()} ", style: styles.title)
+  })
+}
+
+fn plan(app: App, explanation: Explanation?) {
+  ui.canvas(width: :fixed(plan_view.columns), (edit frame) => {
+    if explanation is some(echo) and app.shown_path(echo) is some(path) {
+      plan_view.draw(edit frame, app, path.route)
+    } else {
+      plan_view.draw(edit frame, app)
+    }
   })
 }
 
