@@ -69,7 +69,7 @@ fn hint(app: App) -> Text {
         return "No record here. First find some walls that fit the traces that have one."
       }
 
-      return "No record here. Look at each ? for an echo that the plan doesn't explain."
+      return "No record here. Look at each ? with e, for an echo that the plan can't explain."
     }
 
     return "Find the first echo that differs from installation day, and mark it with m."

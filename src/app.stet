@@ -146,6 +146,13 @@ fn App.subject(self) -> Subject {
   if @scope.mode_for(@reading()) is :difference { :change(fault) } else { :today(fault) }
 }
 
+// Returns how much of today's height the sound wiring leaves unexplained, on a socket with no
+// record.
+pub fn App.unexplained(self, explanation: Explanation) -> Int? {
+  if explanation.subject is not :sound or @reading().installed is not none { return none }
+  @reading().today[2 * @scope.cursor] - explanation.sum
+}
+
 // `direction` is 1 for the next weaker path, or -1 for the next stronger.
 pub fn App.step_through_paths(edit self, direction: Int) {
   explanation = @explanation() else return

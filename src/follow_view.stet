@@ -12,14 +12,14 @@ pub const rows = 2
 
 pub fn show(app: App, explanation: Explanation) {
   ui.with_size(height: :fixed(rows), (columns, _) => {
-    ui.label(summary(explanation))
+    ui.label(summary(app, explanation))
     if app.shown_path(explanation) is some(path) {
       ui.label(path_line(app, path, columns), style: styles.route)
     }
   })
 }
 
-fn summary(explanation: Explanation) -> Text {
+fn summary(app: App, explanation: Explanation) -> Text {
   title = match explanation.subject {
     :sound => "Sound wiring"
     :today(_) => "Today's wiring"
@@ -27,15 +27,19 @@ fn summary(explanation: Explanation) -> Text {
   }
 
   count = explanation.found.count
-  if count == 0 { return "{title}: no path" }
-  how_many = if count > paths.most_counted {
+  how_many = if count == 0 {
+    "no path"
+  } else if count > paths.most_counted {
     "over {paths.most_counted} paths"
   } else {
     count.with_noun("path", "paths")
   }
 
-  rest = if explanation.rest() is some(height) { ", rest {millivolts(height)}" } else { "" }
-  "{title}: {how_many}, sum {millivolts(explanation.sum)}{rest} mV"
+  var heights = ""
+  if count > 0 { heights.add(", sum {millivolts(explanation.sum)}") }
+  if explanation.rest() is some(rest) { heights.add(", rest {millivolts(rest)}") }
+  if app.unexplained(explanation) is some(left) { heights.add(", unexplained {millivolts(left)}") }
+  "{title}: {how_many}{heights}{if heights.is_empty() { "" } else { " mV" }}"
 }
 
 fn path_line(app: App, path: EchoPath, columns: Size) -> Text {

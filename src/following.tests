@@ -206,3 +206,30 @@ test "the route to 4E runs through a ?, and the next path has its own" {
 
   expect plan_after(edit game, ".") != plan and plan_after(edit game, ",") == plan
 }
+
+test "a * socket shows what the sound wiring leaves unexplained" {
+  var game = new_game(:wednesday)
+  expect game.press("{right.repeat(15)}m1y").contains("Look at each ? with e,")
+  screen = game.press("e\t")
+  expect screen.contains("Socket 1: today") and screen.contains("= 36 m   today -50.19 mV")
+  expect lines_after(edit game, "").0
+    == "Sound wiring: 62 paths, sum -53.61, rest -17.03, unexplained +3.43 mV"
+  expect heights_after(edit game, "") == ["-7.32", "-7.32", "-7.32", "-7.32", "-7.32"]
+
+  // The next ? is at 36 m too.
+  for (keys, metres) in [("\t\t", 20), ("\t", 12)] {
+    expect game.press(keys).contains("= {metres} m   today")
+    expect lines_after(edit game, "") == ("Sound wiring: no path, unexplained 0 mV", "")
+  }
+
+  expect game.press("").contains("Pay $395")
+}
+
+test "after the job, a * socket has today's paths in every view" {
+  var game = new_game(:wednesday)
+  _ = game.press("{right.repeat(15)}m")
+  while not game.game.job.is_over() { _ = game.press("\t\ry") }
+  summary = lines_after(edit game, "1e{right.repeat(36)}{each("", "v", "vv")}").0
+  expect summary.starts_with("Today's wiring: ") and summary.contains(", sum -50.19, ")
+  expect not summary.contains("unexplained")
+}
