@@ -28,7 +28,7 @@ Cabinet: today minus installation day
  metres 0         10        20        30        40        50        60        70
 step 30 = 15 m   today -43.29   installed +44.51   change -87.79 mV
 2 walls fit. Which socket would best tell them apart? Press its number.
-←→[] cursor  ↑↓ gain  +- zoom  v view  m mark  Tab point  Enter open  ? help
+←→[] cursor ↑↓ gain +- zoom v view m mark e follow Tab point Enter open ? help
 ```
 
 ## Running it
@@ -59,6 +59,7 @@ sockets and junctions echo too, and every echo rattles around the branches again
 | ↑ ↓ | gain | w a s d | move the pointer on the plan |
 | + - | zoom | Enter | open the wall at the pointer |
 | v | overlay, difference or today | n, ?, q | next job, help, quit |
+| e | follow the echo at the cursor, or stop | , . | a stronger or a weaker path |
 
 To try it, run `tmp/main --seed 1` and press Enter, then `v ] m`, `1 y ] m`, Tab, Enter and `y`.
 

@@ -233,3 +233,18 @@ test "after the job, a * socket has today's paths in every view" {
   expect summary.starts_with("Today's wiring: ") and summary.contains(", sum -50.19, ")
   expect not summary.contains("unexplained")
 }
+
+test "the help teaches following" {
+  help = Window(80, 22).press("")
+  expect help.contains("e     follow the echo") and help.contains(", .    stronger path, weaker")
+  expect help.contains("To see where an echo came from") and not help.contains("…")
+}
+
+test "the footer names e during a job, and after a dear one" {
+  var game = new_game(:thursday)
+  expect game.press(each("", "e")).lines()[21].contains(" e follow ")
+  _ = game.press("v{"\x1b[A".repeat(8)}]m1y2y3y4y5y0")
+  while not game.game.job.is_over() { _ = game.press("\t\ry") }
+  footer = copy game.press("").lines()[21]
+  expect footer.contains("Traces cost $1") and footer.trim_end().ends_with(" e follow  q quit")
+}

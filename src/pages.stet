@@ -10,6 +10,8 @@ const briefing = """
   Your tester sends a pulse down the cable, a metre in each step, and listens.
   A break echoes upward and a short downward. But sockets echo upward too,
   junctions downward, and every echo rattles around the branches again.
+  To see where an echo came from, follow it with e. The plan draws its paths
+  in ═, one by one. Until the job is over, they're those of sound wiring.
 
   1. Find the FIRST echo that has changed since installation day. It may be
      faint, so raise the gain. Mark it, and each wall that far away gets a ?.
@@ -23,15 +25,14 @@ const key_rows: List<(Text, Text, Text, Text)> = [
   ("Home", "go back to the start", "Tab", "point at the next ?"),
   ("↑ ↓", "gain", "wasd", "move the pointer on the plan"),
   ("+ -", "zoom", "Enter", "open the wall at the pointer"),
+  ("e", "follow the echo, or stop", ", .", "stronger path, weaker path"),
   ("v", "overlay, difference, today", "? q", "this page, quit"),
 ]
 
 // This fits on a screen of 80 by 22.
 pub fn help() {
   ui.label("Echoes in the Wiring", style: styles.title)
-  ui.label("")
   ui.text(briefing)
-  ui.label("")
   ui.label(
     "A job pays ${job.fee}, less traces. A wrong wall costs ${job.plastering}, and two end the job."
   )
@@ -48,7 +49,6 @@ pub fn help() {
     )
   }
 
-  ui.label("")
   ui.label("Press Enter to get to work.", style: styles.suspect)
 }
 

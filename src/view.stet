@@ -208,10 +208,26 @@ fn oscilloscope(app: App) -> Size {
   reach
 }
 
+const footer_keys: List<(Text, Text)> = [
+  ("←→[]", "cursor"),
+  ("↑↓", "gain"),
+  ("+-", "zoom"),
+  ("v", "view"),
+  ("m", "mark"),
+  ("e", "follow"),
+  ("Tab", "point"),
+  ("Enter", "open"),
+  ("?", "help"),
+]
+
 fn footer(app: App) {
   report = app.job.report() else {
-    keys = "←→[] cursor  ↑↓ gain  +- zoom  v view  m mark  Tab point  Enter open  ? help"
-    return ui.label(keys, style: styles.faint)
+    // There's room for only one space between them, so the keys are brighter than what they do.
+    runs = footer_keys.flat_map(((key, action)) => {
+      [Run { text: key }, Run { text: " {action} ", style: styles.faint }]
+    })
+
+    return ui.styled_text(runs, wraps: false)
   }
 
   ui.row(gap: 3, () => {
@@ -219,6 +235,7 @@ fn footer(app: App) {
       "{report.star_row()} Traces cost ${report.spent}. Par is ${report.par}.",
       style: styles.suspect,
     )
-    ui.label("n next  0-{app.job.offers().size - 1} study traces  q quit", style: styles.faint)
+    last = app.job.offers().size - 1
+    ui.label("n next  0-{last} study traces  e follow  q quit", style: styles.faint)
   })
 }

@@ -239,7 +239,7 @@ test "the screen in README.md is what the game shows" {
     " metres 0         10        20        30        40        50        60        70",
     "step 30 = 15 m   today -43.29   installed +44.51   change -87.79 mV",
     "2 walls fit. Which socket would best tell them apart? Press its number.",
-    "←→[] cursor  ↑↓ gain  +- zoom  v view  m mark  Tab point  Enter open  ? help",
+    "←→[] cursor ↑↓ gain +- zoom v view m mark e follow Tab point Enter open ? help",
   ]
 }
 
