@@ -5,9 +5,9 @@ import ./window { Window }
 const right = "\x1b[C"
 const left = "\x1b[D"
 
-// Starts as `--seed 1` does, and leaves the help.
-fn new_game(day: Day = :monday) -> Window {
-  var game = Window(80, 22, day)
+// Starts a game, and leaves the help.
+fn new_game(day: Day = :monday, seed: Int = 1) -> Window {
+  var game = Window(80, 22, day, seed)
   _ = game.press("\r")
   game
 }
@@ -247,4 +247,73 @@ test "the footer names e during a job, and after a dear one" {
   while not game.game.job.is_over() { _ = game.press("\t\ry") }
   footer = copy game.press("").lines()[21]
   expect footer.contains("Traces cost $1") and footer.trim_end().ends_with(" e follow  q quit")
+}
+
+// Returns the height that follows a word on the screen, as it's written.
+fn height_after(line: Str, word: Str) -> Text? {
+  words = line.words().list()
+  words[(try words.find(word)) + 1].trim_suffix(",")
+}
+
+fn expect_to_explain_the_readout(screen: Str, is_over: Bool) {
+  lines = screen.lines()
+  (heading, readout, summary) = (lines[10], lines[17], lines[18])
+  (title, explained) = if not is_over {
+    ("Sound wiring", "installed")
+  } else if heading.contains("minus") {
+    ("Changed by the fault", "change")
+  } else {
+    ("Today's wiring", "today")
+  }
+
+  expect summary.starts_with(title) and summary.contains("no path") == lines[19].is_blank()
+  if height_after(readout, explained) is some(height) {
+    expect (height_after(summary, "sum") else "0") == height
+  }
+
+  expect summary.contains("unexplained") == not (is_over or readout.contains("installed"))
+  expect is_over or not (screen.contains("X") or lines[19].contains("fault"))
+
+  // Only a list of turns may be cut short, and only after a whole one.
+  expect screen.count("…") == if lines[19].trim_end().ends_with(" m, …") { 1 } else { 0 }
+}
+
+type Choices = List<u8> where it.size <= 24
+
+const moves: List<Text> = [
+  right,
+  right.repeat(9),
+  right.repeat(30),
+  left,
+  "\x1b[H",
+  "]",
+  "[",
+  "v",
+  ".",
+  "....",
+  ",",
+  "ee",
+  "0",
+  "1y",
+  "2y",
+  "3y",
+  "4y",
+  "5y",
+  "m",
+  "\t",
+  "\t\ry",
+  "v]m\t\ry",
+]
+
+test "whatever I press, the paths explain the height that the scope gives" (
+  seed: u8,
+  day: Day,
+  choices: Choices,
+) {
+  var game = new_game(day, seed)
+  _ = game.press("e")
+  for choice in choices {
+    screen = game.press(moves[choice % moves.size])
+    expect_to_explain_the_readout(screen, game.game.job.is_over())
+  }
 }

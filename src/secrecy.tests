@@ -37,7 +37,15 @@ test "nothing leaks in a job with right and wrong marks, a wrong wall and a purc
   expect game.job.status is :fixed
 }
 
-const moves: List<Text> = "\x1b[A \x1b[B \x1b[C \x1b[D \x1b[H [ ] + - v m w a s d \t \r y n ? q 0 1 2 3 4 5 1y 2y 3y 4y 5y ]m v]m\t \t\ry".split(
+test "following leaks nothing, before the fault's distance, at it or beyond it" {
+  var game = App.new(Week.new(1, :wednesday))
+  press_in_both(edit game, each("e", "ev", "1ye"), 0)
+  for metres in 1..=45 {
+    for key in ["\x1b[C", ".", "..."] { press_in_both(edit game, key, 3 * metres) }
+  }
+}
+
+const moves: List<Text> = "\x1b[A \x1b[B \x1b[C \x1b[D \x1b[H [ ] + - v e . , m w a s d \t \r y n ? q 0 1 2 3 4 5 1y 2y 3y 4y 5y ]m v]m\t \t\ry".split(
   ' '
 ).map(keys => "{keys}")
 
@@ -45,7 +53,7 @@ type Choices = List<u8> where it.size <= 16
 
 test "nothing leaks whatever keys are pressed" (seed: u8, day: Day, choices: Choices) {
   var game = App.new(Week.new(seed, day))
-  press_in_both(edit game, "", seed)
+  press_in_both(edit game, each("", "e"), seed)
   for choice in choices {
     if game.job.is_over() { return }
     press_in_both(edit game, moves[choice % moves.size], choice)

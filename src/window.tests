@@ -7,9 +7,9 @@ import ./week { Week }
 
 pub type Window { game: App, session: ui.Session }
 
-// Starts as `--seed 1` does, on the help.
-pub fn Window.new(columns: Int, rows: Int, day: Day = :monday) -> Window {
-  var game = App.new(Week.new(1, day))
+// Starts as the program does, on the help.
+pub fn Window.new(columns: Int, rows: Int, day: Day = :monday, seed: Int = 1) -> Window {
+  var game = App.new(Week.new(seed, day))
   game.open_help()
   Window { game, session: ui.Session.new((columns, rows)) }
 }

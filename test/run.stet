@@ -52,6 +52,11 @@ fn main() {
     terminal.add(winning_keys(screen.frame(0).text()).bytes)
     wait_for(terminal, edit screen, "You found the")
     wait_for(terminal, edit screen, "n next")
+
+    // The longest search is for the paths that the fault changed, at the end of the trace.
+    terminal.add("e{"\x1b[C".repeat(127)}".bytes)
+    wait_for(terminal, edit screen, "step 254 = 127 m")
+    wait_for(terminal, edit screen, "Changed by the fault: ")
     terminal.add("n".bytes)
   }
 
