@@ -82,9 +82,10 @@ pub spec fn share(cables: Wiring, setup: Setup, from: SpotId, spot: SpotId, to: 
   12 / cables.spots[spot].neighbors.size - if to == from { 6 } else { 0 }
 }
 
-// Works out `share`, for a wave that goes on to one of the spot's neighbors.
+// Works out `share`, for a wave between two of the spot's neighbors.
 pub fn sixths_sent(cables: Wiring, setup: Setup, from: SpotId, spot: SpotId, to: SpotId) -> Int {
-  claim if cables.is_joined(spot, to) { result == share(cables, setup, from, spot, to) }
+  proved require cables.is_joined(spot, from) and cables.is_joined(spot, to)
+  claim result == share(cables, setup, from, spot, to)
 
   obstacle = obstacle_at(cables, setup, spot)
   if to == from { obstacle.reflects } else { obstacle.passes }
