@@ -137,8 +137,33 @@ pub fn App.jump_to_echo(edit self, direction: Int, reach: Size) {
 
 // Explains the echo at the cursor, if the player is following.
 pub fn App.explanation(self) -> Explanation? {
+  spec point = @reading()
+  spec step = 2 * @scope.cursor
+  claim (result is not none) == @scope.is_following
+  claim if result is some(echo) {
+    echo == follow.explain(@job.cables(), point.spot, echo.subject, step)
+      and (echo.subject is :sound) == (@job.status is :searching)
+  }
+
+  // The paths add up to the height that's on the scope.
+  claim if result is some(echo) {
+    match echo.subject {
+      :sound => if point.installed is some(installed) { echo.sum == installed[step] }
+      :today(_) => echo.sum == point.today[step]
+      :change(_) =>
+        point.installed is some(installed) and echo.sum == point.today[step] - installed[step]
+    }
+  }
+
   if not @scope.is_following { return none }
   follow.explain(@job.cables(), @reading().spot, @subject(), 2 * @scope.cursor)
+}
+
+// While a job is on, the paths and their sum are the same wherever the fault is.
+pub proof fn following_keeps_secrets(one: App, other: App) {
+  require one.job.status is :searching and job.differ_only_in_secrets(one.job, other.job)
+  require one.scope == other.scope and one.selected == other.selected
+  claim one.explanation() == other.explanation()
 }
 
 fn App.subject(self) -> Subject {

@@ -11,6 +11,17 @@ pub data Explanation { subject: Subject, found: Found, sum: Int }
 
 pub fn explain(cables: Wiring, tester: SpotId, subject: Subject, step: Size) -> Explanation
     uses nothing {
+  spec strongest = result.found.strongest
+  claim result.subject == subject
+  claim match subject {
+    :sound => result.sum == echo.heard(cables, Setup { tester, fault: none }, step)
+      and paths.are_strongest(cables, tester, step, [:sound], strongest)
+    :today(fault) => result.sum == echo.heard(cables, Setup { tester, fault }, step)
+      and paths.are_strongest(cables, tester, step, [:today(fault)], strongest)
+    :change(fault) => result.sum == echo.change(cables, tester, fault, step)
+      and paths.are_strongest(cables, tester, step, [:new(fault), :lost(fault)], strongest)
+  }
+
   (kinds, sum): (List<Kind>, Int) = match subject {
     :sound => ([:sound], height(cables, tester, none, step))
     :today(fault) => ([:today(fault)], height(cables, tester, fault, step))
@@ -30,6 +41,8 @@ fn height(cables: Wiring, tester: SpotId, fault: Fault?, step: Size) -> Int {
 
 // Returns the sum of the paths that aren't shown, or none if they all are.
 pub fn Explanation.rest(self) -> Int? {
+  claim if result is some(rest) { @found.strongest.sum(path => path.height) + rest == @sum }
+
   if @found.count == @found.strongest.size { return none }
   @sum - @found.strongest.sum(path => path.height)
 }

@@ -203,7 +203,7 @@ pub fn Job.report(self) -> Report? {
 }
 
 // Whether two jobs differ at most in their faults, and in the traces that haven't been bought.
-spec fn differ_only_in_secrets(one: Job, other: Job) -> Bool {
+pub spec fn differ_only_in_secrets(one: Job, other: Job) -> Bool {
   one.status == other.status
     and one.paid == other.paid
     and one.wrong_walls == other.wrong_walls

@@ -87,6 +87,13 @@ spec fn is_faithful(point: TestPoint, cables: Wiring, fault: Fault) -> Bool {
   before = Setup { tester: point.spot, fault: none }
   point.today == echo.record(cables, Setup { tester: point.spot, fault }, trace_steps)
     and (point.installed is none or point.installed == echo.record(cables, before, trace_steps))
+    and is_heard(point.today, cables, Setup { tester: point.spot, fault })
+    and if point.installed is some(installed) { is_heard(installed, cables, before) }
+}
+
+spec fn is_heard(trace: [Int], cables: Wiring, setup: Setup) -> Bool {
+  trace.size == trace_steps
+    and every step in 0..trace.size { trace[step] == echo.heard(cables, setup, step) }
 }
 
 // On a socket that has a record, the first change is upward for a break and downward for a short.
