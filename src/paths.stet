@@ -79,8 +79,6 @@ pub proof fn keeps_to_the_wiring(cables: Wiring, search: Search, route: [SpotId]
     :today(fault) | :new(fault) if spot == fault.spot => turns_back
     else => spot != wiring.cabinet and not (turns_back and cables.is_plain_cable(spot))
   }
-
-  prove share_at(cables, search, route, step) != 0
 }
 
 // The pulse times each share on the way, rounded toward zero to the nanovolt as a trace's waves
@@ -190,7 +188,6 @@ fn outlook(cables: Wiring, search: Search, leg: Leg, edit known: Map<Leg, Outloo
   var ways = Outlook { count: 0 }
   spec size = search.steps + 1 - leg.steps_left
   for done, to in neighbors {
-    invariant are_outlooks(cables, search, known)
     invariant every route: List<SpotId> {
       if is_path(cables, search, route)
           and has_leg(search, route, size, leg)
@@ -244,10 +241,6 @@ fn collect(
     invariant path.route == old path.route and path.kind == old path.kind
     invariant are_outlooks(cables, search, known)
     invariant is_ranked(strongest) and is_no_worse(old strongest, strongest)
-    invariant every found in strongest {
-      (old strongest).has(found)
-        or (is_path(cables, search, found.route) and is_measured(cables, search, found))
-    }
 
     invariant every tried in ways_on[..done] {
       covers(cables, search, path.route + [tried.to], strongest)

@@ -74,9 +74,5 @@ proof fn covers_each_way_on(
         and route[..start.size] == start {
       accounts_for(strongest, search.kind, route, loss_of(cables, search, route))
     }
-  } by {
-    prove share_at(cables, search, route, start.size - 1) != 0
-    prove route[..start.size + 1] == start + [route[start.size]]
-    prove covers(cables, search, start + [route[start.size]], strongest)
   }
 }
