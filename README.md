@@ -70,6 +70,30 @@ marked `*`, which have no trace from installation day. Those are a $5 gamble, si
 hide the fault's: the trace may point the other way at the fault, or show nothing there. You can't
 get at the sockets drawn as `o`.
 
+### Following an echo
+
+Press `e` to see where the echo at the cursor came from. It's free. Two lines under the scope give
+the number of paths and their sum, and one of the five strongest, whose route the plan draws in
+double lines. `.` goes to a weaker path, and `,` back.
+
+```
+ ╔═══════════╩═════╦═══════╦━━━━━━━━━2─┴─────────────┤
+ ?                 ┃      [0]                        │
+ ║───────────┬─────┗━━━━━o─┬───────────┬─────────────┤
+ ║ 4E        │ 4F          │ 4G        │ 4H          │
+ ║ Mbeki     │ Kowal       │ Dubois    │ Tanaka      │  , stronger  . weaker
+ ╚═══════o───┴─────────────┴───────────┴─────────────┘  [ ] is 0 m from 0
+
+step 46 = 23 m   today +39.11   installed +99.26   change -60.15 mV
+Sound wiring: 96 paths, sum +99.26, rest -3.16 mV
+Path 1: +43.90 mV, turns at socket 23 m
+```
+
+While the job is on, they're the paths of the sound wiring, so an old echo that has vanished points
+to a `?` on its route. On a `*` socket, you also get the part of today's height that they leave
+unexplained. After the job they're today's paths, or in the difference, the new ones that turn at
+the fault and the lost ones that used to pass through it.
+
 ## What's proved, and what's tested
 
 Proved, for calls that return:
@@ -93,6 +117,16 @@ Proved, for calls that return:
   or on a trace that you haven't bought, and it gives out neither the fault nor par. The compiler
   checks that the screen makes a puzzle only for the next job, and buys or opens only through the
   keys that answer a question.
+- Each path that's found for an echo keeps to the cable, first returns at exactly the cursor's step,
+  passes no fault that's there, and turns back only at a junction, a socket or the fault. Its height
+  is the pulse times the shares on its way, rounded toward zero to the nanovolt at each.
+- Those paths are in order of their loss in decibels. A path is left out only if five are found, and
+  it loses at least as much as each. That a smaller loss is a greater height is only tested, for
+  every mix of shares that fits on a trace. That none is found twice is checked on every call.
+- The sum that's given is the height on the trace: installation day's while the job is on, and then
+  today's or the change. The rest is that sum less the paths that were found. That the paths which
+  were left out really add up to it is only tested.
+- While the job is on, the paths and their sum are the same wherever the fault is.
 - Given a size below 80 by 22, the screen changes nothing in the game, and doesn't quit it. That it's
   given the window's true size as each key is typed is only tested.
 
@@ -109,16 +143,22 @@ Only tested:
   fair, though, and that can be a clue in itself, as NOTES.md says.
 - That marking each first change leaves just the fault.
 - That the rules for heights agree with a model that adds up every path by itself.
+- The number of paths, their sum and the rest, against a model that lists every path, as far as it
+  can keep up and at most to 40 m.
+- The rest of following: which view gets which paths after the job, a `*` socket's unexplained
+  height, the list of turns, the route on the plan, and going back to the strongest path.
 - Par, against a model that tries every way to spend a budget, and the week and its payslip.
 - What's drawn. Tests read the plan back glyph by glyph and compare it with the wiring, and check
   the lit spots, the echoes and the ruler at each distance, the overlay's colors at each gain, and
-  that `[` and `]` stop at just the echoes that are drawn, on short and tall screens.
+  that `[` and `]` stop at just the echoes that are drawn, on short and tall screens, following
+  or not.
 - That the screen gives nothing away. Tests play beside a decoy job, which has another fault and
   other unbought traces, and compare every glyph and color.
 - That every page is whole at 80 by 22, that a smaller window shows the notice, and that the game
   comes back as it was, whatever was typed there.
 - The advice, with every set of traces marked, and that a seed's jobs stay the same, on 20 of them.
-- The keys, and that nothing panics. test/run.stet plays a whole week on the built program.
+- The keys, and that nothing panics. test/run.stet plays a whole week on the built program, and
+  follows each job's last echo.
 
 ## The code
 
@@ -126,8 +166,9 @@ Only tested:
 |-|-|
 | floor, wiring, installer | the walls, the tree of cable, and laying one in the other |
 | echo | the pulse and its echoes |
+| paths, follow | the strongest paths behind an echo, and what they add up to |
 | puzzle, par | setting a fair fault, and the cost of finding it |
 | job, week | buying, opening and pay |
 | app, scope | the player's marks, pointer and knobs |
-| view, plan_view, scope_view, advice, pages, styles | the screen and the keys |
-| proofs/ | the lemmas about distances, heights and reflections |
+| view, plan_view, scope_view, follow_view, advice, pages, styles | the screen and the keys |
+| proofs/ | the lemmas about distances, heights, reflections and paths |
