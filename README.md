@@ -118,8 +118,8 @@ Proved, for calls that return:
   checks that the screen makes a puzzle only for the next job, and buys or opens only through the
   keys that answer a question.
 - Each path that's found for an echo keeps to the cable, first returns at exactly the cursor's step,
-  passes no fault that's there, and turns back only at a junction, a socket or the fault. Its height
-  is the pulse times the shares on its way, rounded toward zero to the nanovolt at each.
+  and turns back only at a junction, a socket or the fault. None of today's passes the fault. Its
+  height is the pulse times the shares on its way, rounded toward zero to the nanovolt at each.
 - Those paths are in order of their loss in decibels. A path is left out only if five are found, and
   it loses at least as much as each. That a smaller loss is a greater height is only tested, for
   every mix of shares that fits on a trace. That none is found twice is checked on every call.
