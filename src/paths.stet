@@ -233,6 +233,8 @@ fn collect(
 
   ways = outlook(cables, search, leg, edit known)
   if ways.count == 0 or is_beaten(strongest, path.loss + ways.loss) { return }
+
+  // allow(slow-guard): `rank` compares the path with at most five others.
   if leg.steps_left == 0 { return rank(edit strongest, path) }
 
   (height, loss) = (path.height, path.loss)
