@@ -1,5 +1,13 @@
 # Notes
 
+## Open question
+- Should a hint be sold even if it could use up my pay? The ticket sets no limit, but every hint,
+  every trace and one wrong wall can cost $565 of a $400 fee, which breaks rule 5. So a hint is
+  refused if it, the earlier hints, all of the job's traces and one wrong wall would come to $400 or
+  more. Exactly $400 is refused because README.md promises that a repair pays more than $0. A job's
+  first hint is always for sale, and so are all of Monday's. To sell them all, the fee or rule 5
+  has to change.
+
 ## Rules that must always hold
 1. Every echo that I see came along a real path through the wiring, in a whole number of steps.
 2. A break reflects upward and a short reflects downward, at twice the fault's distance.
@@ -16,6 +24,9 @@
     strong as each one that's left out.
 12. The paths and the rest add up to the height that they explain, apart from rounding.
 13. Until the job is over, the paths and their sum are the same wherever the fault is.
+14. A hint always marks the very first change on its trace, however faint.
+15. I pay for a trace's hint once at most, and only after saying yes.
+16. A job with a hint never earns three stars.
 
 ## Other rules
 - The fourth floor shares one branching cable, so a fault anywhere on it takes out the whole floor.
@@ -42,13 +53,23 @@
   days' run off the plot, its tip has the taller one's color.
 - The cabinet's trace alone always leaves two or more walls at the fault's distance. Later days have
   more sockets, more such walls and a deeper fault.
-- A repair after a wrong wall earns one star, and one that's over par earns two. Par is shown only
-  after the job, when every trace is free to study.
+- A repair after a wrong wall earns one star, and one that's over par or had a hint earns two. Par
+  is shown only after the job, when every trace is free to study.
 - Buying, opening and quitting a job each wait for `y`. Ctrl-C quits at once. Nothing is saved.
 - On every page, the notice for a small window gives the size that's needed and the size that it
   has, and says that Ctrl-C quits. It wraps, and ends in … if it still doesn't fit. Even Ctrl-Z does
   nothing there, and a question that was waiting is still waiting afterwards.
 - After Friday's payslip comes a new week, whose seed is one more, counting round at 100,000.
+
+## Hints
+- A hint is for the trace on the scope, and each job starts with none bought. It replaces that
+  trace's mark, and costs $50 even if the mark was right. Par and "Traces cost" leave hints out.
+- It moves only the cursor and that mark. If the cursor was already there, the path that's shown
+  stays too.
+- Its mark is an ordinary one, to `m` and to the advice. `h` puts back a hint that I've bought, free
+  and with no question, even when no more are for sale.
+- On a `*` socket, or when my pay can't cover another hint, `h` says so and asks nothing. Once the
+  job is over it does nothing, even on a trace whose hint I bought.
 
 ## Following an echo
 - Following is free, and each job starts with it off. It explains the echo at the cursor, on the
