@@ -7,7 +7,7 @@ import ./job
 pub fn line(app: App) -> Text {
   if app.question is some(question) { return "{wording(app, question)}  y/n" }
   if app.job.revealed_fault() is some(fault) { return verdict(app, fault) }
-  if app.notice is some(notice) { explanation(notice) } else { hint(app) }
+  if app.notice is some(notice) { explanation(notice) } else { suggestion(app) }
 }
 
 const causes_of_breaks: List<Text> = [
@@ -62,7 +62,7 @@ fn wording(app: App, question: Question) -> Text {
   }
 }
 
-fn hint(app: App) -> Text {
+fn suggestion(app: App) -> Text {
   if not app.marks.has(app.selected) {
     if app.reading().installed is none {
       if app.suspects().is_empty() {
