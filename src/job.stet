@@ -1,5 +1,6 @@
-// One call-out: buying traces, opening walls and getting paid. The puzzle is private to this
-// module, which gives out a trace only once it's bought, and the fault only once the job is over.
+// One call-out: buying traces and hints, opening walls and getting paid. The puzzle is private to
+// this module, which gives out a trace only once it's bought, and the fault only once the job is
+// over.
 import ./echo { Fault }
 import ./floor { Floor }
 import ./par
@@ -9,6 +10,7 @@ import ./wiring { SpotId, Wiring }
 // In dollars. The fee covers every trace and one mistake.
 pub const fee = 400
 pub const plastering = 150
+pub const hint_price = 50
 
 // The residents send the player away after this many wrong walls.
 const patience = 2
@@ -22,6 +24,8 @@ pub type Job {
   puzzle: Puzzle,
   // What has been paid for each test point, or none if it hasn't been bought.
   paid: List<Price?>,
+  // The numbers of the test points whose hints have been bought.
+  pub readonly hinted: Set<Size> = Set(),
   pub readonly wrong_walls: List<SpotId> = [],
   pub readonly status: Status = :searching,
 }
@@ -104,6 +108,7 @@ pub fn Job.revealed_fault(self) -> Fault? {
   if @is_over() { @puzzle.fault } else { none }
 }
 
+// What the traces cost. Hints aren't counted against par.
 pub fn Job.spent(self) -> Int { @paid.sum(price => price else 0) }
 
 // A trace is charged for once, and only while the job is on.
@@ -119,6 +124,32 @@ pub fn Job.buy(edit self, number: Size) {
   claim every other in 0..@paid.size { other == number or @paid[other] == (old @paid)[other] }
 
   if not @is_over() and @paid[number] is none { @paid[number] = @puzzle.test_points[number].price }
+}
+
+pub type HintRefusal = job_is_over | already_bought | no_record
+
+pub fn Job.refusal_to_hint(self, number: Size) -> HintRefusal? {
+  proved require @is_on_show(number)
+
+  if @is_over() { return :job_is_over }
+  if @hinted.has(number) { return :already_bought }
+  if @puzzle.test_points[number].installed is none { :no_record } else { none }
+}
+
+pub fn Job.buy_hint(edit self, number: Size) {
+  proved require @is_on_show(number)
+
+  if @refusal_to_hint(number) is some(refusal) { fail refusal }
+  @hinted.add(number)
+}
+
+// Returns how many metres along a trace its first change is, if its hint has been bought.
+pub fn Job.hint(self, number: Size) -> Size? {
+  if not @hinted.has(number) { return none }
+  point = @puzzle.test_points[number]
+  installed = point.installed else panic("only a trace with a record has a hint")
+  step = echo.first_change(installed, point.today) else panic("the fault shows on every record")
+  step / 2
 }
 
 pub type Refusal = job_is_over | not_plain_cable | already_open
@@ -166,10 +197,11 @@ pub fn Job.earnings(self) -> Int {
   claim 0 <= result <= fee
   claim (result == 0) == (@status is :dismissed)
   claim if @status is not :dismissed {
-    result == 400 - @paid.sum(price => price else 0) - 150 * @wrong_walls.size
+    result == 400 - @paid.sum(price => price else 0) - 50 * @hinted.size - 150 * @wrong_walls.size
   }
 
-  if @status is :dismissed { 0 } else { fee - @spent() - plastering * @wrong_walls.size }
+  if @status is :dismissed { return 0 }
+  fee - @spent() - hint_price * @hinted.size - plastering * @wrong_walls.size
 }
 
 // The amounts are in dollars, and there are up to three stars.
@@ -183,7 +215,7 @@ pub fn Job.report(self) -> Report? {
     is_intact = @status is :fixed and @wrong_walls.is_empty()
     (report.stars >= 1) == (@status is :fixed)
       and (report.stars >= 2) == is_intact
-      and (report.stars == 3) == (is_intact and @spent() <= report.par)
+      and (report.stars == 3) == (is_intact and @spent() <= report.par and @hinted.is_empty())
       and report.stars <= 3
   }
 
@@ -193,7 +225,7 @@ pub fn Job.report(self) -> Report? {
     0
   } else if not @wrong_walls.is_empty() {
     1
-  } else if @spent() > target {
+  } else if @spent() > target or not @hinted.is_empty() {
     2
   } else {
     3

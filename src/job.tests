@@ -71,6 +71,32 @@ test "three stars are for keeping to par, two for intact walls and one for a rep
   expect report_after([], 2) == Report { earnings: 0, spent: 0, par: 30, stars: 0 }
 }
 
+test "a hint stays hidden until it's bought, and costs $50 once" {
+  var job = new_job()
+  expect job.hint(0) is none
+  job.buy_hint(0)
+  expect job.buy_hint(0) fails :already_bought
+  expect job.hint(0) == 19 and job.earnings() == 350
+  job.buy(2)
+  expect job.hint(2) is none
+}
+
+test "there's no hint for a socket with no record, or after the job" {
+  var job = new_job()
+  job.buy(3)
+  expect job.buy_hint(3) fails :no_record
+  job.open(job.puzzle.fault.spot)
+  expect job.buy_hint(each(0, 3)) fails :job_is_over
+  expect job.earnings() == 395
+}
+
+test "a hint costs the third star, and isn't counted with the traces" {
+  var job = new_job(:monday)
+  job.buy_hint(0)
+  job.open(job.puzzle.fault.spot)
+  expect job.report() == Report { earnings: 350, spent: 0, par: 30, stars: 2 }
+}
+
 // Returns a job that differs in all that the player hasn't been shown. `choice` picks its fault.
 pub fn decoy(job: Job, choice: Size) -> Job {
   spots = job.sound_spots().filter(spot => not job.wrong_walls.has(spot))
