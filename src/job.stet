@@ -126,14 +126,20 @@ pub fn Job.buy(edit self, number: Size) {
   if not @is_over() and @paid[number] is none { @paid[number] = @puzzle.test_points[number].price }
 }
 
-pub type HintRefusal = job_is_over | already_bought | no_record
+pub type HintRefusal = job_is_over | already_bought | no_record | too_dear
 
 pub fn Job.refusal_to_hint(self, number: Size) -> HintRefusal? {
   proved require @is_on_show(number)
 
   if @is_over() { return :job_is_over }
   if @hinted.has(number) { return :already_bought }
-  if @puzzle.test_points[number].installed is none { :no_record } else { none }
+  if @puzzle.test_points[number].installed is none { return :no_record }
+  if @can_afford_hints(@hinted.size + 1) { none } else { :too_dear }
+}
+
+// Hints have to leave enough for every trace and one mistake, with something to take home.
+fn Job.can_afford_hints(self, count: Int) -> Bool {
+  hint_price * count + @puzzle.test_points.sum(point => point.price) + plastering < fee
 }
 
 pub fn Job.buy_hint(edit self, number: Size) {

@@ -97,6 +97,35 @@ test "a hint costs the third star, and isn't counted with the traces" {
   expect job.report() == Report { earnings: 350, spent: 0, par: 30, stars: 2 }
 }
 
+test "a hint that could use up the pay is refused, however much has been spent so far" {
+  var job = new_job()
+  for number in 0..each(3, 6) { job.buy(number) }
+  if each(false, true) { job.open(job.sound_spots()[0]) }
+  job.buy_hint(0)
+  job.buy_hint(1)
+  before = job.earnings()
+  expect job.buy_hint(2) fails :too_dear
+  expect job.earnings() == before and job.hint(2) is none
+}
+
+test "every hint is sold that leaves some pay after every trace and one wrong wall" (
+  seed: Int,
+  day: Day,
+) {
+  var job = Job.new(Puzzle.generate(seed, day)), was_refused = false
+  for number, offer in job.offers() {
+    job.buy(number)
+    if offer.has_record {
+      job.buy_hint(number) catch :too_dear { was_refused = true }
+    }
+  }
+
+  job.open(job.sound_spots()[0])
+  job.open(job.puzzle.fault.spot)
+  expect job.earnings() > 0 and job.hinted.has(0)
+  if was_refused { expect job.earnings() <= 50 and day is not :monday }
+}
+
 // Returns a job that differs in all that the player hasn't been shown. `choice` picks its fault.
 pub fn decoy(job: Job, choice: Size) -> Job {
   spots = job.sound_spots().filter(spot => not job.wrong_walls.has(spot))
