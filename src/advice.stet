@@ -39,6 +39,9 @@ fn explanation(notice: Notice) -> Text {
   match notice {
     :wrong_wall =>
       "The cable here is sound. Plastering costs ${job.plastering}, and you have one more try."
+    :no_record => "This socket has no record, and so no hint."
+    :hint_too_dear =>
+      "No more hints: with every trace and one wrong wall, another would leave no pay."
     :refused(:not_plain_cable) =>
       "The fault is in plain cable, and not at a socket or a junction. Point at some."
     :refused(:already_open) => "You've opened this wall already."
@@ -53,6 +56,7 @@ fn wording(app: App, question: Question) -> Text {
       warning = if offer.has_record { "" } else { " No record. Other echoes may hide the fault's." }
       "Test from socket {number} for ${offer.price}?{warning}"
     }
+    :hint => "Buy a hint for ${job.hint_price}? It marks the first change. Two stars at most."
     :open(spot) => {
       place = app.job.floor().place_name(app.job.cables().spots[spot].at)
       cost = if app.job.wrong_walls.is_empty() { "costs ${job.plastering}" } else { "ends the job" }

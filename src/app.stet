@@ -9,10 +9,10 @@ import ./week { Week }
 import ./wiring { SpotId }
 
 // Anything that can't be undone waits for a yes.
-pub type Question = buy(Size) | open(SpotId) | quit
+pub type Question = buy(Size) | hint | open(SpotId) | quit
 
 // What came of the last key, if it needs saying.
-pub type Notice = refused(Refusal) | wrong_wall
+pub type Notice = refused(Refusal) | wrong_wall | no_record | hint_too_dear
 
 pub type Page = workbench | help | payslip
 
@@ -81,6 +81,23 @@ fn App.select(edit self, number: Size) {
   @selected = number
 }
 
+// Offers a hint for the trace on the scope, or puts back one that's been bought.
+pub fn App.ask_for_hint(edit self) {
+  match @job.refusal_to_hint(@selected) {
+    none => @question = :hint
+    some(:already_bought) => @mark_hint()
+    some(:no_record) => @notice = :no_record
+    some(:too_dear) => @notice = :hint_too_dear
+    some(:job_is_over) => {}
+  }
+}
+
+fn App.mark_hint(edit self) {
+  metres = @job.hint(@selected) else panic("only a hint that's been bought is marked")
+  @scope.move_cursor_to(metres)
+  @marks[@selected] = metres
+}
+
 pub fn App.ask_to_open(edit self) {
   // The question is about the wall at the pointer, and is asked whenever that can be opened.
   claim if @pointed_spot() is some(wall) and @job.may_open(wall) {
@@ -119,6 +136,13 @@ pub fn App.confirm(edit self) {
     :buy(number) => {
       @job.buy(number)
       @select(number)
+    }
+    :hint => {
+      @job.buy_hint(@selected) catch _ {
+        panic("the question is asked only about a hint that's for sale")
+      }
+
+      @mark_hint()
     }
     :open(spot) => {
       @job.open(spot) catch _ {

@@ -24,6 +24,7 @@ pub fn show(edit app: App) {
   // purchase or a wall on a copy of the job.
   claim never uses puzzle.Puzzle.generate except [App.move_on]
   claim never uses Job.buy except [App.confirm]
+  claim never uses Job.buy_hint except [App.confirm]
   claim never uses Job.open except [App.confirm]
   claim never uses App.confirm except [question_keys]
 
@@ -116,6 +117,7 @@ fn scope_keys(edit app: App, reach: Size) {
   if is_typed(',') { app.step_through_paths(-1) }
   if is_typed('.') { app.step_through_paths(1) }
   if is_typed('m') { app.toggle_mark() }
+  if is_typed('h') { app.ask_for_hint() }
   for number, digit in "0123456789".char_list() {
     if is_typed(digit) { app.choose_test_point(number) }
   }

@@ -1,0 +1,133 @@
+// Buys hints with the keys, in the smallest window.
+import ./puzzle { Day }
+import ./window { Window }
+
+const right = "\x1b[C"
+const home = "\x1b[H"
+
+// Starts a game, and leaves the help.
+fn new_game(day: Day = :monday, seed: Int = 1) -> Window {
+  var game = Window(80, 22, day, seed)
+  _ = game.press("\r")
+  game
+}
+
+// `marks` has each marked trace's number and metres.
+data Shown { cursor: Int, marks: List<(Int, Int)>, pay: Int, is_asking: Bool = false }
+
+fn number_after(text: Str, label: Str) -> Int? {
+  rest = try text.cut_text(label).1
+  (try rest.words().first()).to_int()
+}
+
+fn shown(screen: Str) -> Shown {
+  var marks = List<(Int, Int)>()
+  for number, line in screen.lines()[1..7] {
+    if number_after(line, " M ") is some(metres) { marks.push((number, metres)) }
+  }
+
+  Shown {
+    cursor: number_after(screen, " = ") else panic("no readout"),
+    marks,
+    pay: number_after(screen, "Pay $") else panic("no pay"),
+    is_asking: screen.contains("y/n"),
+  }
+}
+
+test "h asks first, and a yes marks the first change for $50" {
+  var game = new_game()
+  (before, asking) = (game.press(""), game.press("h"))
+  expect asking.contains("Buy a hint for $50? It marks the first change. Two stars at most.  y/n")
+  expect shown(asking) == Shown { cursor: 0, marks: [], pay: 400, is_asking: true }
+  expect game.press("h1m]") == asking
+  expect game.press(each("n", "\x1b")) == before
+
+  screen = game.press("hy")
+  expect shown(screen) == Shown { cursor: 15, marks: [(0, 15)], pay: 350 }
+  expect screen.contains("2 walls fit")
+}
+
+test "two hints win a job with two stars, and the next job starts with none" {
+  var game = new_game()
+  screen = game.press("hy1yhy")
+  expect shown(screen) == Shown { cursor: 17, marks: [(0, 15), (1, 17)], pay: 270 }
+  expect screen.contains("One wall fits")
+
+  won = game.press("\t\ry")
+  expect won.contains("Pay $270") and won.contains("★★☆ Traces cost $30. Par is $30.")
+  expect shown(game.press("2h")) == Shown { cursor: 0, marks: [(0, 15), (1, 17)], pay: 270 }
+
+  tuesday = game.press("n")
+  expect tuesday.contains("Tuesday") and tuesday.contains("Pay $400")
+  expect shown(game.press("hy")) == Shown { cursor: 13, marks: [(0, 13)], pay: 350 }
+}
+
+test "a hint replaces a later mark with a change that's too faint to see" {
+  var game = new_game(:friday, seed: 2)
+  expect shown(game.press("v]m")).marks == [(0, 30)]
+  screen = game.press("hy")
+  expect shown(screen) == Shown { cursor: 26, marks: [(0, 26)], pay: 350 }
+  expect screen.contains("change -17.34 mV") and screen.contains("5 walls fit")
+  expect screen.contains("today minus installation day") and screen.contains("+500mV")
+}
+
+test "a hint costs the same if my mark was right, and h then puts it back for free" {
+  var game = new_game()
+  expect shown(game.press("v]m")).marks == [(0, 15)]
+  hinted = game.press("hy")
+  expect shown(hinted) == Shown { cursor: 15, marks: [(0, 15)], pay: 350 }
+  expect shown(game.press("m{home}")) == Shown { cursor: 0, marks: [], pay: 350 }
+  for keys in ["h", "h", "hy"] { expect game.press(keys) == hinted }
+  expect shown(game.press("{right}m")).marks == [(0, 16)]
+  expect game.press("h") == hinted
+}
+
+test "a * socket has no hint" {
+  var game = new_game(:wednesday)
+  refused = game.press("1yh")
+  expect refused.contains("This socket has no record, and so no hint.")
+  expect shown(refused) == Shown { cursor: 0, marks: [], pay: 395 }
+
+  screen = game.press("0hy")
+  expect shown(screen) == Shown { cursor: 15, marks: [(0, 15)], pay: 345 }
+  expect screen.contains("5 walls fit")
+}
+
+test "a hint goes back to the strongest path if it moves the cursor" {
+  var game = new_game()
+  expect game.press("e{right.repeat(10)}.").contains("Path 2:")
+  screen = game.press("hy")
+  expect shown(screen).cursor == 15
+  expect screen.contains("Sound wiring: 9 paths") and screen.contains("Path 1:")
+  expect game.press(".h").contains("Path 2:")
+}
+
+test "a hint after a wrong wall leaves one star" {
+  var game = new_game()
+  expect game.press("wa\ryhy").contains("Pay $200")
+  won = game.press("1yv]m\t\ry")
+  expect won.contains("You found the") and won.contains("Pay $170") and won.contains("★☆☆")
+}
+
+test "the payslip gives the pay after hints" {
+  var game = new_game(:friday)
+  expect shown(game.press("hy2yhy")).marks == [(0, 19), (2, 2)]
+  expect game.press("\t\ryn").contains("Friday     ★★☆    $270")
+}
+
+test "h does nothing once the job is over, on a trace with a hint, without one or with no record" {
+  var game = new_game(:friday)
+  _ = game.press("hy2yhy" + each("\t\ry", "sa\rya\ry"))
+  before = game.press("{each(0, 1, 3)}{home}m")
+  expect before.contains("n next") and game.press("h") == before and game.press("y") == before
+}
+
+// This job's traces cost $100, so a third hint could leave exactly nothing.
+test "h says when my pay can't cover another hint, and still puts back those that I have" {
+  var game = new_game(:tuesday, seed: 2)
+  hinted = shown(game.press("hy1yhy2y0"))
+  expect game.press("2h")
+    .contains("No more hints: with every trace and one wrong wall, another would leave no pay.")
+  expect shown(game.press("y")) == Shown { cursor: 0, marks: hinted.marks, pay: 240 }
+  expect shown(game.press("0m{home}h")) == hinted
+}
