@@ -131,3 +131,9 @@ test "h says when my pay can't cover another hint, and still puts back those tha
   expect shown(game.press("y")) == Shown { cursor: 0, marks: hinted.marks, pay: 240 }
   expect shown(game.press("0m{home}h")) == hinted
 }
+
+test "the help names h, its price and the star that it costs" {
+  help = Window(80, 22).press("")
+  expect help.contains("h     hint: mark the first change. It costs $50 and the third star")
+  expect help.contains("Press Enter to get to work.") and not help.contains("…")
+}

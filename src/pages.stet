@@ -27,6 +27,7 @@ const key_rows: List<(Text, Text, Text, Text)> = [
   ("+ -", "zoom", "Enter", "open the wall at the pointer"),
   ("e", "follow the echo, or stop", ", .", "stronger path, weaker path"),
   ("v", "overlay, difference, today", "? q", "this page, quit"),
+  ("h", "hint: mark the first change. It costs ${job.hint_price} and the third star", "", ""),
 ]
 
 // This fits on a screen of 80 by 22.
@@ -36,7 +37,6 @@ pub fn help() {
   ui.label(
     "A job pays ${job.fee}, less traces. A wrong wall costs ${job.plastering}, and two end the job."
   )
-  ui.label("")
   for (key, action, second_key, second_action) in key_rows {
     ui.styled_text(
       runs: [
