@@ -300,6 +300,7 @@ const moves: List<Text> = [
   "4y",
   "5y",
   "m",
+  "hy",
   "\t",
   "\t\ry",
   "v]m\t\ry",

@@ -1,5 +1,5 @@
 // Buys hints with the keys, in the smallest window.
-import ./puzzle { Day }
+import ./puzzle { Day, TestPoint }
 import ./window { Window }
 
 const right = "\x1b[C"
@@ -130,6 +130,53 @@ test "h says when my pay can't cover another hint, and still puts back those tha
     .contains("No more hints: with every trace and one wrong wall, another would leave no pay.")
   expect shown(game.press("y")) == Shown { cursor: 0, marks: hinted.marks, pay: 240 }
   expect shown(game.press("0m{home}h")) == hinted
+}
+
+// This goes by the two days' heights alone.
+fn first_changed_metre(point: TestPoint) -> Int {
+  installed = point.installed else panic("no record")
+  var metres = 0
+  while point.today[..2 * metres + 1] == installed[..2 * metres + 1] { metres += 1 }
+  metres
+}
+
+// None of these leaves a question waiting, or buys a hint.
+const moves: List<Text> = "\x1b[A \x1b[B \x1b[H ] + v e . m ]m \t w a 0 1y 2y 3y 4y 5y \t\ry".split(
+  ' '
+).map(keys => "{keys}")
+
+// Each is a move to make before h, and whether to say yes if h asks.
+type Turns = List<(u8, Bool)> where it.size <= 16
+
+test "whatever I've pressed, a hint moves just the cursor and its mark, and is paid for once" (
+  seed: u8,
+  day: Day,
+  turns: Turns,
+) {
+  var window = new_game(day, seed), bought = Set<Size>()
+  for (choice, agrees) in turns {
+    pay = shown(window.press(moves[choice % moves.size])).pay
+    before = copy window.game
+    var scope = copy before.scope, marks = copy before.marks, charge = 0
+    if shown(window.press("h")).is_asking {
+      expect not bought.has(before.selected)
+      _ = window.press(if agrees { "y" } else { "n" })
+      if agrees {
+        bought.add(before.selected)
+        charge = 50
+      }
+    }
+
+    if bought.has(before.selected) and not before.job.is_over() {
+      metres = first_changed_metre(before.reading())
+      scope.move_cursor_to(metres)
+      marks[before.selected] = metres
+    }
+
+    expect shown(window.press("")).pay == pay - charge
+    expect window.game.scope == scope and window.game.marks == marks
+    expect window.game.pointer == before.pointer and window.game.selected == before.selected
+  }
 }
 
 test "the help names h, its price and the star that it costs" {

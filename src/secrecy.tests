@@ -13,7 +13,7 @@ fn runs_after(edit game: App, keys: Str) -> List<List<Run>> {
   session.render((edit provider) => with ui.View = edit provider { view.show(edit game) }).runs()
 }
 
-// Only a y can buy a trace or open a wall, so after one the decoy is made afresh.
+// Only a y can buy anything or open a wall, so after one the decoy is made afresh.
 fn press_in_both(edit game: App, keys: Str, choice: Size) {
   if keys.contains("y") {
     _ = runs_after(edit game, keys)
@@ -45,7 +45,13 @@ test "following leaks nothing, before the fault's distance, at it or beyond it" 
   }
 }
 
-const moves: List<Text> = "\x1b[A \x1b[B \x1b[C \x1b[D \x1b[H [ ] + - v e . , m w a s d \t \r y n ? q 0 1 2 3 4 5 1y 2y 3y 4y 5y ]m v]m\t \t\ry".split(
+test "nothing leaks when a hint is offered, bought, put back or refused" {
+  var game = App.new(Week.new(1, :friday))
+  for choice, key in "hnhym[h3yh1yhy2yh0h".char_list() { press_in_both(edit game, "{key}", choice) }
+  expect game.job.hinted == Set.of([0, 1])
+}
+
+const moves: List<Text> = "\x1b[A \x1b[B \x1b[C \x1b[D \x1b[H [ ] + - v e . , m h hy w a s d \t \r y n ? q 0 1 2 3 4 5 1y 2y 3y 4y 5y ]m v]m\t \t\ry".split(
   ' '
 ).map(keys => "{keys}")
 

@@ -353,6 +353,8 @@ const moves: List<Text> = [
   "-",
   "v",
   "m",
+  "h",
+  "hy",
   "w",
   "a",
   "s",

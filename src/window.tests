@@ -73,7 +73,9 @@ test "the notice wraps, and a tiny window shows the start of it" {
 
 // Each step is from the one before: the help, a job, a refusal, each kind of question, a wrong
 // wall, the help again, a finished job and the payslip.
-const tour: List<Text> = ["", "\r", "\r", "1", "yv]m", "q", "nsa\r", "y", "?", "\ra\ry", "n"]
+const tour: List<Text> = [
+  "", "\r", "\r", "1", "yv]m", "h", "y", "q", "nsa\r", "y", "?", "\ra\ry", "n",
+]
 
 // Friday has the most sockets to list, and is followed by the payslip.
 fn friday(columns: Int, rows: Int) -> Window { Window(columns, rows, :friday) }
@@ -100,7 +102,7 @@ test "every page is whole at 80 by 22, and gives way to the notice just below th
 
 type Keys = List<u8> where it.size <= 8
 
-const keys_to_mash: List<Text> = "\x1b[A \x1b[B \x1b[C \x1b[D \x1b[H [ ] + - v e . , m w a s d \t \r \x1b y n ? q 0 1 2 5 2y \ry qy".split(
+const keys_to_mash: List<Text> = "\x1b[A \x1b[B \x1b[C \x1b[D \x1b[H [ ] + - v e . , m h hy w a s d \t \r \x1b y n ? q 0 1 2 5 2y \ry qy".split(
   ' '
 ).map(keys => "{keys}")
 

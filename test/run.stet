@@ -16,9 +16,9 @@ fn wait_for(terminal: net.Conn, edit screen: tui.Pane, text: Str) {
 }
 
 // Turns to the difference at full gain, marks the first change in every trace that has a record,
-// and opens the wall that's left.
-fn winning_keys(screen: Str) -> Text {
-  var keys = "v" + "\x1b[A".repeat(9) + "]m"
+// and opens the wall that's left. The cabinet's mark comes from a hint, if `takes_hint` is true.
+fn winning_keys(screen: Str, takes_hint: Bool) -> Text {
+  var keys = "v" + "\x1b[A".repeat(9) + if takes_hint { "hy" } else { "]m" }
 
   // The sockets are listed below the header and the cabinet, and a price with a * has no record.
   for row, line in screen.lines()[2..7] {
@@ -49,7 +49,7 @@ fn main() {
   for day in ["Monday", "Tuesday", "Wednesday", "Thursday", "Friday"] {
     wait_for(terminal, edit screen, "{day}, seed")
     wait_for(terminal, edit screen, "? help")  // The last row, so the whole frame has arrived.
-    terminal.add(winning_keys(screen.frame(0).text()).bytes)
+    terminal.add(winning_keys(screen.frame(0).text(), takes_hint: day == "Friday").bytes)
     wait_for(terminal, edit screen, "You found the")
     wait_for(terminal, edit screen, "n next")
 
