@@ -81,8 +81,22 @@ fn App.select(edit self, number: Size) {
   @selected = number
 }
 
+// Whether the cursor and the mark are both on the first change in the trace that's on the scope.
+spec fn App.shows_hint(self) -> Bool {
+  @job.first_differs_at(@selected, @scope.cursor) and @marks.get(@selected) == @scope.cursor
+}
+
 // Offers a hint for the trace on the scope, or puts back one that's been bought.
 pub fn App.ask_for_hint(edit self) {
+  // Asking is free.
+  claim identical(@job, old @job) and @selected == old @selected
+  claim @question == if @job.sells_hint(@selected) { Question.hint } else { old @question }
+  claim if @job.status is :searching and @job.hinted.has(@selected) {
+    @shows_hint()
+  } else {
+    @scope == old @scope and identical(@marks, old @marks)
+  }
+
   match @job.refusal_to_hint(@selected) {
     none => @question = :hint
     some(:already_bought) => @mark_hint()
@@ -129,6 +143,16 @@ pub fn App.confirm(edit self) {
       and @job.wrong_walls == old @job.wrong_walls + if @job.status is :fixed { [] } else { [wall] }
   } else {
     @job.status == old @job.status and @job.wrong_walls == old @job.wrong_walls
+  }
+
+  // A yes buys a hint only if that was the question, and then marks the very first change.
+  claim if old @question is some(:hint) {
+    @selected == old @selected
+      and @job.hinted.has(@selected)
+      and @job.earnings() == (old @job).earnings() - 50
+      and @shows_hint()
+  } else {
+    identical(@job.hinted, old @job.hinted)
   }
 
   question = @question.take() else return

@@ -37,6 +37,16 @@ pub type Job {
     @paid[number] is none or @paid[number] == @puzzle.test_points[number].price
   }
 
+  // A hint is for a trace that's been bought, and that has a record.
+  claim every number in @hinted {
+    number < @paid.size
+      and @paid[number] is not none
+      and @puzzle.test_points[number].installed is not none
+  }
+
+  // Hints never use up the money for a trace or for one wrong wall.
+  claim 50 * @hinted.size + @puzzle.test_points.sum(point => point.price) + 150 < 400
+
   // Nothing moves the fault, changes a trace, takes back a purchase or reopens a job.
   claim every method {
     identical(@puzzle, old @puzzle)
@@ -47,10 +57,13 @@ pub type Job {
   // Opening a wall is the only way to win or lose.
   claim every method except [open] { @status == old @status and @wrong_walls == old @wrong_walls }
 
+  // Nothing else charges for a hint, or forgets one.
+  claim every method except [buy_hint] { identical(@hinted, old @hinted) }
+
 // The cabinet's trace comes with the job.
 pub fn Job.new(take puzzle: Puzzle) -> Job {
   claim identical(result.puzzle, puzzle)
-  claim result.status is :searching and result.wrong_walls.is_empty()
+  claim result.status is :searching and result.wrong_walls.is_empty() and result.hinted.is_empty()
   claim every number in 1..result.paid.size { result.paid[number] is none }
 
   var paid: List<Price?> = List.filled(puzzle.test_points.size, none)
@@ -128,8 +141,16 @@ pub fn Job.buy(edit self, number: Size) {
 
 pub type HintRefusal = job_is_over | already_bought | no_record | too_dear
 
+pub spec fn Job.sells_hint(self, number: Size) -> Bool {
+  @status is :searching
+    and not @hinted.has(number)
+    and @puzzle.test_points.get(number)?.installed is not none
+    and 50 * (@hinted.size + 1) + @puzzle.test_points.sum(point => point.price) + 150 < 400
+}
+
 pub fn Job.refusal_to_hint(self, number: Size) -> HintRefusal? {
   proved require @is_on_show(number)
+  claim (result is none) == @sells_hint(number)
 
   if @is_over() { return :job_is_over }
   if @hinted.has(number) { return :already_bought }
@@ -144,13 +165,35 @@ fn Job.can_afford_hints(self, count: Int) -> Bool {
 
 pub fn Job.buy_hint(edit self, number: Size) {
   proved require @is_on_show(number)
+  claim succeeds == (old self).sells_hint(number)
+  claim if fails { identical(self, old self) }
+  claim identical(self, Job { ..old self, hinted: @hinted })
+  claim if succeeds {
+    @hinted.has(number) and @earnings() == (old self).earnings() - 50
+  }
+
+  claim every other: Size {
+    other == number or @hinted.has(other) == (old @hinted).has(other)
+  }
 
   if @refusal_to_hint(number) is some(refusal) { fail refusal }
   @hinted.add(number)
 }
 
+// Whether the two days' traces differ at this distance, by however little, and nowhere before it.
+pub spec fn Job.first_differs_at(self, number: Size, metres: Int) -> Bool {
+  point = @puzzle.test_points.get(number) else return false
+  installed = point.installed else return false
+  0 <= 2 * metres < min(installed.size, point.today.size)
+    and point.today[2 * metres] != installed[2 * metres]
+    and every earlier in 0..2 * metres { point.today[earlier] == installed[earlier] }
+}
+
 // Returns how many metres along a trace its first change is, if its hint has been bought.
 pub fn Job.hint(self, number: Size) -> Size? {
+  claim (result is not none) == @hinted.has(number)
+  claim if result is some(metres) { @first_differs_at(number, metres) }
+
   if not @hinted.has(number) { return none }
   point = @puzzle.test_points[number]
   installed = point.installed else panic("only a trace with a record has a hint")
@@ -225,6 +268,9 @@ pub fn Job.report(self) -> Report? {
       and report.stars <= 3
   }
 
+  // A job with a hint never earns three stars.
+  claim if result is some(report) and @hinted.size > 0 { report.stars <= 2 }
+
   if not @is_over() { return none }
   target = par.of(@puzzle)
   stars = if @status is :dismissed {
@@ -244,6 +290,7 @@ pub fn Job.report(self) -> Report? {
 pub spec fn differ_only_in_secrets(one: Job, other: Job) -> Bool {
   one.status == other.status
     and one.paid == other.paid
+    and identical(one.hinted, other.hinted)
     and one.wrong_walls == other.wrong_walls
     and one.puzzle.floor == other.puzzle.floor
     and one.puzzle.cables == other.puzzle.cables
@@ -266,6 +313,8 @@ pub proof fn answers_keep_secrets(one: Job, other: Job, number: Size, spot: Spot
   claim one.spent() == other.spent() and one.earnings() == other.earnings()
   claim one.refusal_to_open(spot) == other.refusal_to_open(spot)
   claim one.is_over() == other.is_over() and one.revealed_fault() == other.revealed_fault()
+  claim if one.is_on_show(number) { one.refusal_to_hint(number) == other.refusal_to_hint(number) }
+  claim one.hint(number) == other.hint(number)
   claim one.report() == other.report()
 }
 

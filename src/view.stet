@@ -94,6 +94,8 @@ fn workbench(edit app: App) {
 fn is_typed(letter: Char) -> Bool { ui.is_pressed(:char(letter)) }
 
 fn question_keys(edit app: App) {
+  claim before App.confirm(_) { last is_typed('y') returned true }
+
   if is_typed('y') {
     app.confirm()
     if app.wants_to_quit { ui.quit() }
