@@ -60,15 +60,25 @@ sockets and junctions echo too, and every echo rattles around the branches again
 | + - | zoom | Enter | open the wall at the pointer |
 | v | overlay, difference or today | n, ?, q | next job, help, quit |
 | e | follow the echo at the cursor, or stop | , . | a stronger or a weaker path |
+| h | buy a hint, for $50 and the third star | | |
 
 To try it, run `tmp/main --seed 1` and press Enter, then `v ] m`, `1 y ] m`, Tab, Enter and `y`.
 
-A job pays $400, less the traces. A wrong wall costs $150, and a second one ends the job. You get
-three stars for intact walls if you keep to par, which is what the best choice of sockets costs with
-the worst luck. To beat par, notice which old echoes have vanished, or read one of the cheap sockets
-marked `*`, which have no trace from installation day. Those are a $5 gamble, since other echoes may
-hide the fault's: the trace may point the other way at the fault, or show nothing there. You can't
-get at the sockets drawn as `o`.
+A job pays $400, less traces and hints. A wrong wall costs $150, and a second one ends the job. You
+get three stars for intact walls if you buy no hint and keep to par, which is what the best choice
+of sockets costs with the worst luck. To beat par, notice which old echoes have vanished, or read
+one of the cheap sockets marked `*`, which have no trace from installation day. Those are a $5
+gamble, since other echoes may hide the fault's: the trace may point the other way at the fault, or
+show nothing there. You can't get at the sockets drawn as `o`.
+
+### Hints
+
+If you can't find the first change on a trace, press `h` and then `y`. For $50, the cursor goes to
+that change and marks it. You can move or remove the mark as usual, and `h` puts it back for free.
+A job on which you bought a hint earns two stars at most. Par and "Traces cost" leave hints out.
+
+A `*` socket has no record, and so no hint. Nor are you sold one that would leave no pay after every
+trace and one wrong wall. That allows all of Monday's hints, and usually two or three on later days.
 
 ### Following an echo
 
@@ -107,8 +117,14 @@ Proved, for calls that return:
   the fault and the socket.
 - A job gives out a trace only once it's bought or the job is over, and charges the price that it
   asks, once.
-- Pay is $400, less the traces and $150 for a wrong wall. It's above $0 unless you've opened two
-  wrong walls, whatever you buy. Stars follow from the walls that you opened and the reported par.
+- Pay is $400, less the traces, $50 for each hint and $150 for a wrong wall. It's above $0 unless
+  you've opened two wrong walls, whatever you buy. Stars follow from the walls that you opened, the
+  reported par and your hints, and a job with a hint never earns three.
+- While the job is on, a hint is offered for any trace on the scope that has a record, unless you
+  have it already or it would leave no pay after every trace and one wrong wall. It's charged for
+  once at most, and only when `y` answers that question.
+- Buying a hint, or putting it back, leaves the cursor and the mark on the very first step at which
+  that trace differs from installation day's.
 - The fault is in plain cable. While the job is on, any such wall can be opened once, so the fault's
   always can. Opening that one wins, and nothing else does. You're asked about the wall at the
   pointer, and a yes opens that wall and no other.
@@ -147,6 +163,8 @@ Only tested:
   can keep up and at most to 40 m.
 - The rest of following: which view gets which paths after the job, a `*` socket's unexplained
   height, the list of turns, the route on the plan, and going back to the strongest path.
+- That a hint leaves the gain, zoom, view, pointer and other marks alone, which reason is given when
+  there's none, and that a job's first hint and all of Monday's are for sale.
 - Par, against a model that tries every way to spend a budget, and the week and its payslip.
 - What's drawn. Tests read the plan back glyph by glyph and compare it with the wiring, and check
   the lit spots, the echoes and the ruler at each distance, the overlay's colors at each gain, and
@@ -157,8 +175,8 @@ Only tested:
 - That every page is whole at 80 by 22, that a smaller window shows the notice, and that the game
   comes back as it was, whatever was typed there.
 - The advice, with every set of traces marked, and that a seed's jobs stay the same, on 20 of them.
-- The keys, and that nothing panics. test/run.stet plays a whole week on the built program, and
-  follows each job's last echo.
+- The keys, and that nothing panics. test/run.stet plays a whole week on the built program, buys a
+  hint on Friday, and follows each job's last echo.
 
 ## The code
 
@@ -168,7 +186,7 @@ Only tested:
 | echo | the pulse and its echoes |
 | paths, follow | the strongest paths behind an echo, and what they add up to |
 | puzzle, par | setting a fair fault, and the cost of finding it |
-| job, week | buying, opening and pay |
+| job, week | buying traces and hints, opening and pay |
 | app, scope | the player's marks, pointer and knobs |
 | view, plan_view, scope_view, follow_view, advice, pages, styles | the screen and the keys |
 | proofs/ | the lemmas about distances, heights, reflections and paths |
