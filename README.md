@@ -163,8 +163,8 @@ Only tested:
   can keep up and at most to 40 m.
 - The rest of following: which view gets which paths after the job, a `*` socket's unexplained
   height, the list of turns, the route on the plan, and going back to the strongest path.
-- That a hint leaves the gain, zoom, view, pointer and other marks alone, which reason is given when
-  there's none, and that a job's first hint and all of Monday's are for sale.
+- That a hint leaves the gain, zoom, view, pointer and other marks alone, which reason is given for
+  refusing one, and that a job's first hint and all of Monday's are for sale.
 - Par, against a model that tries every way to spend a budget, and the week and its payslip.
 - What's drawn. Tests read the plan back glyph by glyph and compare it with the wiring, and check
   the lit spots, the echoes and the ruler at each distance, the overlay's colors at each gain, and
