@@ -106,51 +106,60 @@ the fault and the lost ones that used to pass through it.
 
 ## What's proved, and what's tested
 
-Proved, for calls that return:
-- The wiring is a tree, and each distance that a job keeps is the shortest walk along its cable.
-- Every echo in a trace has a path of exactly that many metres, from the tester and back, which
-  doesn't pass the fault or turn around on sound, unbranched cable. Its height is what the rules for
-  junctions, sockets and faults give, with each wave rounded toward zero to the nanovolt.
+The proofs are about the game's rules, and hold whenever it doesn't crash or hang. That it doesn't,
+and that the screen draws what the rules give, are only tested.
+
+Proved about traces:
+- The wiring has no loops, and each distance is the shortest one along the cable.
+- Every echo has a real path of exactly that many steps, from the tester and back. The path doesn't
+  pass the fault, or turn around on sound, unbranched cable.
+- An echo's height is what the rules for junctions, sockets and faults give, with each wave rounded
+  toward zero to the nanovolt.
 - A fault changes nothing in a trace before twice its distance. At that step, a break never lowers
   the trace and a short never raises it.
-- A job's traces are those that a new test would give, and a test depends on nothing but the wiring,
-  the fault and the socket.
-- A job gives out a trace only once it's bought or the job is over, and charges the price that it
-  asks, once.
-- Pay is $400, less the traces, $50 for each hint and $150 for a wrong wall. It's above $0 unless
-  you've opened two wrong walls, whatever you buy. Stars follow from the walls that you opened, the
-  reported par and your hints, and a job with a hint never earns three.
-- While the job is on, a hint is offered for any trace on the scope that has a record, unless you
-  have it already or it would leave no pay after every trace and one wrong wall. It's charged for
-  once at most, and only when `y` answers that question.
+- Repeating a test gives the same trace. It depends only on the wiring, the fault and the socket.
+
+Proved about a job:
+- You get a trace only once you've bought it or the job is over. You pay the asking price, once.
+- Pay is $400, less the traces, $50 for each hint and $150 for a wrong wall. Whatever you buy, it's
+  above $0 unless you open two wrong walls, and then it's $0.
+- A repair earns one star, or two with no wrong wall. It earns three if you also kept to par and
+  bought no hint, so a job with a hint never does. Working out par is only tested.
+- While the job is on, a hint is for sale for any trace on the scope that has a record, unless you
+  have it already or it would leave no pay after every trace and one wrong wall. You pay for it once
+  at most, and only when `y` answers its question.
 - Buying a hint, or putting it back, leaves the cursor and the mark on the very first step at which
   that trace differs from installation day's.
-- The fault is in plain cable. While the job is on, any such wall can be opened once, so the fault's
-  always can. Opening that one wins, and nothing else does. You're asked about the wall at the
-  pointer, and a yes opens that wall and no other.
-- The suspects are exactly the walls that can be opened and that fit all of your marks.
-- Once its plan and prices are set, nothing that a job tells you while it's on depends on the fault
-  or on a trace that you haven't bought, and it gives out neither the fault nor par. The compiler
-  checks that the screen makes a puzzle only for the next job, and buys or opens only through the
-  keys that answer a question.
-- Each path that's found for an echo keeps to the cable, first returns at exactly the cursor's step,
-  and turns back only at a junction, a socket or the fault. None of today's passes the fault. Its
-  height is the pulse times the shares on its way, rounded toward zero to the nanovolt at each.
-- Those paths are in order of their loss in decibels. A path is left out only if five are found, and
-  it loses at least as much as each. That a smaller loss is a greater height is only tested, for
-  every mix of shares that fits on a trace. That none is found twice is checked on every call.
-- The sum that's given is the height on the trace: installation day's while the job is on, and then
-  today's or the change. The rest is that sum less the paths that were found. That the paths which
-  were left out really add up to it is only tested.
-- While the job is on, the paths and their sum are the same wherever the fault is.
-- Given a size below 80 by 22, the screen changes nothing in the game, and doesn't quit it. That it's
-  given the window's true size as each key is typed is only tested.
+- The fault is in plain cable, and you can open any such wall once while the job is on. Opening the
+  fault's wins, and nothing else does. You're asked about the wall at the pointer, and a yes opens
+  that wall and no other.
+- Once you have a mark, a wall gets a `?` exactly when it can be opened and fits all of your marks.
+- While a job is on, it tells you about the fault only through the cabinet's trace, what you've
+  bought and the walls that you've opened, and it keeps par to itself. The screen can't peek by
+  making the building again, or by buying or opening anything without your `y`. This leaves out any
+  clue in how the plan and the prices were chosen.
+- Below 80 by 22, the game doesn't change, and none of its keys quits it, though Ctrl-C still does.
+  That it knows the window's true size as each key is typed is only tested.
 
-Checked on every building, which is drawn again if it fails. It's proved that no puzzle breaks these:
-- Every other spot is at a different distance than the fault, along the cable, from the cabinet or
-  some socket that has an installation trace.
-- On each of those, the first change is at twice the fault's distance, and is at least 0.5 mV. It
-  follows, by proof, that it's upward for a break and downward for a short.
+Proved about following an echo:
+- Each path that's found keeps to the cable, first returns at exactly the cursor's step, and turns
+  back only at a junction, a socket or the fault. None of today's passes the fault.
+- A path's height is the pulse times the share that goes on at each spot, rounded as a trace is. A
+  lost path has its sign reversed.
+- The paths come in order of their loss in decibels. One is left out only if five are found that
+  lose no more than it does. That a smaller loss is a greater height is only tested, for every mix
+  of shares that fits on a trace. That none is found twice is checked on every call.
+- The sum is the height at the cursor: the sound wiring's while the job is on, and then today's or
+  the change. The rest is that sum less the paths that were found. That the paths which were left
+  out really add up to it is only tested.
+- While the job is on, the paths and their sum are the same wherever the fault is.
+
+Every building is checked for these two rules, and drawn again if it fails. It's proved that you
+never get one that breaks them:
+- The cabinet and the sockets that have a record tell the fault from every other spot: from at least
+  one of them, the two are at different distances along the cable.
+- On each of their traces, the first change is at twice the fault's distance, and is at least
+  0.5 mV. It's upward for a break and downward for a short.
 
 Only tested:
 - That a fair building is always found, is hard enough for its day, and has its cable in the walls,
