@@ -37,3 +37,46 @@ Each of these looks deliberate, but could hurt a player. The keys come after Ent
    overlay has a flat line in the "same" color, and `]` passes it, but `v` shows a dot at the same
    gain. NOTES.md says that such an echo is never all "same", which holds only for echoes that are
    drawn. Raising the gain shows it.
+
+## 2027-01-08, a second look (f2f0d60)
+
+One bug found, and it's minor.
+
+### Bug: at the widest zoom, the overlay gives an echo the wrong day's color
+The keys come after Enter, at 80 by 22.
+
+- **Input:** with `--seed 1 --day friday`, go to 22 m, press Up three times, and press `-`. Today is
+  +67.64 mV and installation day +87.15, and both run off the 50 mV plot.
+- **Right answer:** the tip isn't in today's color. NOTES.md says, with no exception for zoom, "If
+  both days' run off the plot, its tip has the taller one's color." Before `-`, it has installation
+  day's pink.
+- **What it did:** the tip turns today's yellow, so an echo that shrank looks as if it grew.
+- **A plainer case:** with `--seed 7`, go to 17 m, press Up twice, and press `-`. That echo has
+  vanished: today is 0, and installation day +164.61 mV. Its whole bar turns from pink to yellow, so
+  it looks new. README.md tells a player to beat par by noticing which old echoes have vanished.
+- **How often:** 89 of 900 such tips at the widest zoom, and none of 2,125 at the other three. In
+  both cases above, the echo shares its column with the one a metre away. The readout is right.
+
+### What I tried
+- Won 120 jobs (seeds 300 to 323, every day) on the built program, with no hint, buying only the
+  sockets that a separate model chose from the plan. It agreed on the `?`s and on par, and every job
+  earned three stars.
+- After those jobs, compared 1,680 plots with the model dot by dot, across zooms, gains, views and
+  five window sizes, with the lit spots on the plan. For 3,184 paths, checked that the drawn route,
+  the listed turns and the height belong to one real path. Only the colors above were wrong.
+- Ctrl-Z at a question, shrinking the window while stopped, and `fg`: the question is still waiting.
+  SIGTERM, SIGHUP, SIGINT and SIGQUIT put the terminal back, and closing it ends the program.
+- NO_COLOR, six settings of TERM, four codes for Home, Alt-`[` and Alt-`]`, a Latin-1 byte, pipes in
+  and out, and windows from 0 by 0 to 1,000 by 500.
+
+### For the owner to decide
+1. **Should a second `n` throw away the payslip?** With `--seed 1 --day friday`, press `h y`, `2 y`,
+   `h y`, Tab, Enter, `y` and `n n`. The key that shows the payslip also leaves it, with no question,
+   so a double press loses the week's result unread. There's no way back.
+
+### Seen, but not counted as bugs
+- README.md says that knowing the window's size at each key is only tested. A `y` sent in the same
+  instant as a shrink to 79 by 22 bought the waiting hint in 14 of 20 tries. It never did after a
+  pause of 0.2 ms or more, even behind 127 queued keys, so the player has always seen the question.
+- After a paste that begins and never ends, keys are ignored, even Ctrl-C, until its end arrives.
+  A working terminal always sends that.
