@@ -1,13 +1,5 @@
 # Notes
 
-## Open question
-- Should a hint be sold even if it could use up my pay? The ticket sets no limit, but every hint,
-  every trace and one wrong wall can cost $565 of a $400 fee, which breaks rule 5. So a hint is
-  refused if it, the earlier hints, all of the job's traces and one wrong wall would come to $400 or
-  more. Exactly $400 is refused because README.md promises that a repair pays more than $0. A job's
-  first hint is always for sale, and so are all of Monday's. To sell them all, the fee or rule 5
-  has to change.
-
 ## Rules that must always hold
 1. Every echo that I see came along a real path through the wiring, in a whole number of steps.
 2. A break reflects upward and a short reflects downward, at twice the fault's distance.
@@ -64,6 +56,9 @@
 ## Hints
 - A hint is for the trace on the scope, and each job starts with none bought. It replaces that
   trace's mark, and costs $50 even if the mark was right. Par and "Traces cost" leave hints out.
+- A hint is refused if it, the earlier hints, all of the job's traces and one wrong wall would come
+  to $400 or more, so a repair always pays something. A job's first hint is always for sale, and so
+  are all of Monday's.
 - It moves only the cursor and that mark. If the cursor was already there, the path that's shown
   stays too.
 - Its mark is an ordinary one, to `m` and to the advice. `h` puts back a hint that I've bought, free
