@@ -80,17 +80,39 @@ fn suggestion(app: App) -> Text {
   }
 
   match app.suspects().size {
-    0 => "No wall fits your marks. {first_doubt(app)}"
+    0 => "No wall fits your marks. {doubt_wording(first_doubt(app))}"
     1 => "One wall fits your marks. Tab points at it, and Enter opens it."
     count => "{count} walls fit. Which socket would best tell them apart? Press its number."
   }
 }
 
-// A trace with no record shows no change at any gain, so a mark on one is only a guess.
-fn first_doubt(app: App) -> Text {
+// What to look at again when no wall fits. A trace with no record shows no change at any gain, so a
+// mark on one is only a guess.
+type Doubt = guess(Size) | earlier_change
+
+fn doubt_wording(doubt: Doubt) -> Text {
+  match doubt {
+    :guess(number) => "Doubt the mark on socket {number} first: it has no record."
+    :earlier_change => "Raise the gain: is there an earlier, fainter change?"
+  }
+}
+
+// Whether a trace has a mark, other than one on its first change that the player has paid to know.
+spec fn has_doubtful_mark(app: App, number: Size) -> Bool {
+  app.marks.get(number) is some(metres)
+    and not (app.job.hinted.has(number) and app.job.first_differs_at(number, metres))
+}
+
+fn first_doubt(app: App) -> Doubt {
+  // A hint that's been bought is never doubted.
+  claim match result {
+    :guess(number) => has_doubtful_mark(app, number)
+    :earlier_change => not app.job.hinted.has(app.selected)
+  }
+
   offers = app.job.offers()
   match app.marks.keys().filter(number => not offers[number].has_record).min() {
-    some(number) => "Doubt the mark on socket {number} first: it has no record."
-    none => "Raise the gain: is there an earlier, fainter change?"
+    some(number) => :guess(number)
+    none => :earlier_change
   }
 }

@@ -1,3 +1,4 @@
+import ./echo
 import ./puzzle { Day }
 import ./week { Week }
 
@@ -29,15 +30,22 @@ test "a suggestion speaks only of suspects that there are" (seed: u8, day: Day, 
 // Turns to each trace that's been bought, since the advice depends on which is shown.
 fn expect_the_right_doubt(edit app: App) {
   starred = app.marks.keys().filter(number => app.job.reading(number)?.installed is none)
+  unhinted = app.marks.keys().filter(number => app.marks.get(number) != app.job.hint(number))
   for number, offer in app.job.offers() {
     if not offer.is_bought { continue }
     app.choose_test_point(number)
     text = line(app)
     is_stuck = app.marks.has(number) and app.suspects().is_empty()
     expect text.contains("No wall fits") == is_stuck and text.char_count() <= 80
-    expect text.contains("earlier") == (is_stuck and starred.is_empty())
+    has_hint = app.job.hinted.has(number)
+    expect text.contains("earlier") == (is_stuck and starred.is_empty() and not has_hint)
+    expect text.contains("h puts it back")
+      == (is_stuck and starred.is_empty() and has_hint and unhinted.has(number))
+
+    doubted = starred.min() else if unhinted.has(number) { none } else { unhinted.min() }
+    expect text.contains("cabinet") == (is_stuck and doubted == 0)
     for socket in 0..=5 {
-      expect text.contains("socket {socket}") == (is_stuck and starred.min() == socket)
+      expect text.contains("socket {socket}") == (is_stuck and socket > 0 and doubted == socket)
     }
   }
 }
@@ -60,6 +68,35 @@ test "with any traces marked, I'm sent to an earlier change only if none is a * 
       app.toggle_mark()
     }
 
+    expect_the_right_doubt(edit app)
+  }
+}
+
+type Work = nothing | early_mark | right_mark | hint | moved_hint
+
+// On a trace that has no hint for sale, the last two only buy it, or mark it wrongly.
+fn do_work(edit app: App, number: Size, work: Work) {
+  if work is :nothing { return }
+  app.choose_test_point(number)
+  app.confirm()
+  if work is :hint | :moved_hint {
+    app.ask_for_hint()
+    app.confirm()
+    app.notice = none
+  }
+
+  if work is :hint { return }
+  point = app.reading()
+  step = echo.first_change(point.installed else point.today, point.today) else 0
+  app.scope.move_cursor_to(if work is :right_mark { step / 2 } else { step / 2 - 1 })
+  app.toggle_mark()
+}
+
+test "with any hints bought or moved on three traces, the advice doubts the right mark" (seed: u8) {
+  start = App.new(Week.new(seed, each(Day.monday, :friday)))
+  for mix in 0..125 {
+    var app = copy start
+    for number in reverse 0..3 { do_work(edit app, number, Work.all[mix / 5.pow(number) % 5]) }
     expect_the_right_doubt(edit app)
   }
 }
