@@ -19,6 +19,8 @@
 14. A hint always marks the very first change on its trace, however faint.
 15. I pay for a trace's hint once at most, and only after saying yes.
 16. A job with a hint never earns three stars.
+17. I'm never told to doubt a mark that's on a hint I bought, or to look for an earlier change on
+    that trace.
 
 ## Other rules
 - The fourth floor shares one branching cable, so a fault anywhere on it takes out the whole floor.
@@ -33,8 +35,11 @@
 - The trace of a `*` socket, which has no record, needn't be readable. It's the true sum of its
   echoes, and a $5 gamble. The question that offers one says that it has no record, and that other
   echoes may hide the fault's.
-- When the trace on the scope has a mark and no wall fits, the advice is to doubt the mark on the
-  lowest `*` socket that has one. If none has, it's to raise the gain and look for an earlier change.
+- When the trace on the scope has a mark and no wall fits, the first of these gives the advice:
+  - A `*` socket has a mark: doubt the mark on the lowest such socket.
+  - I haven't bought this trace's hint: raise the gain and look for an earlier change.
+  - Its mark is off its hint: `h` puts it back.
+  - Otherwise, doubt the lowest-numbered mark that isn't on a hint I've bought. 0 is the cabinet's.
 - There's one fault, in plain cable. The cabinet, sockets and junctions can't be opened, and trying
   is free. The spot has to be right to the metre.
 - The plan is accurate, and the fault is all that has changed since installation day.
@@ -61,8 +66,8 @@
   are all of Monday's.
 - It moves only the cursor and that mark. If the cursor was already there, the path that's shown
   stays too.
-- Its mark is an ordinary one, to `m` and to the advice. `h` puts back a hint that I've bought, free
-  and with no question, even when no more are for sale.
+- Its mark is an ordinary one to `m`. `h` puts back a hint that I've bought, free and with no
+  question, even when no more are for sale.
 - On a `*` socket, or when my pay can't cover another hint, `h` says so and asks nothing. Once the
   job is over it does nothing, even on a trace whose hint I bought.
 

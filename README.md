@@ -76,6 +76,7 @@ show nothing there. You can't get at the sockets drawn as `o`.
 If you can't find the first change on a trace, press `h` and then `y`. For $50, the cursor goes to
 that change and marks it. You can move or remove the mark as usual, and `h` puts it back for free.
 A job on which you bought a hint earns two stars at most. Par and "Traces cost" leave hints out.
+If no wall fits though this trace's mark is on its hint, the advice names another mark to doubt.
 
 A `*` socket has no record, and so no hint. Nor are you sold one that would leave no pay after every
 trace and one wrong wall. That allows all of Monday's hints, and usually two or three on later days.
@@ -130,6 +131,8 @@ Proved about a job:
   at most, and only when `y` answers its question.
 - Buying a hint, or putting it back, leaves the cursor and the mark on the very first step at which
   that trace differs from installation day's.
+- When no wall fits, the advice never chooses to doubt a mark that's on a hint you've bought, or to
+  look for an earlier change on that trace. Putting its choice into words is only tested.
 - The fault is in plain cable, and you can open any such wall once while the job is on. Opening the
   fault's wins, and nothing else does. You're asked about the wall at the pointer, and a yes opens
   that wall and no other.
@@ -183,7 +186,8 @@ Only tested:
   other unbought traces, and compare every glyph and color.
 - That every page is whole at 80 by 22, that a smaller window shows the notice, and that the game
   comes back as it was, whatever was typed there.
-- The advice, with every set of traces marked, and that a seed's jobs stay the same, on 20 of them.
+- The rest of the advice, with every set of traces marked, and every mix of hints and marks on three.
+- That a seed's jobs stay the same, on 20 of them.
 - The keys, and that nothing panics. test/run.stet plays a whole week on the built program, buys a
   hint on Friday, and follows each job's last echo.
 

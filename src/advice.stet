@@ -88,12 +88,15 @@ fn suggestion(app: App) -> Text {
 
 // What to look at again when no wall fits. A trace with no record shows no change at any gain, so a
 // mark on one is only a guess.
-type Doubt = guess(Size) | earlier_change
+type Doubt = guess(Size) | earlier_change | moved_hint | other_mark(Size)
 
 fn doubt_wording(doubt: Doubt) -> Text {
   match doubt {
     :guess(number) => "Doubt the mark on socket {number} first: it has no record."
     :earlier_change => "Raise the gain: is there an earlier, fainter change?"
+    :moved_hint => "This mark is off its hint, and h puts it back."
+    :other_mark(0) => "Doubt the cabinet's mark first."
+    :other_mark(number) => "Doubt the mark on socket {number} first."
   }
 }
 
@@ -106,13 +109,16 @@ spec fn has_doubtful_mark(app: App, number: Size) -> Bool {
 fn first_doubt(app: App) -> Doubt {
   // A hint that's been bought is never doubted.
   claim match result {
-    :guess(number) => has_doubtful_mark(app, number)
+    :guess(number) | :other_mark(number) => has_doubtful_mark(app, number)
     :earlier_change => not app.job.hinted.has(app.selected)
+    :moved_hint => app.job.hinted.has(app.selected) and has_doubtful_mark(app, app.selected)
   }
 
-  offers = app.job.offers()
-  match app.marks.keys().filter(number => not offers[number].has_record).min() {
-    some(number) => :guess(number)
-    none => :earlier_change
-  }
+  (offers, marked) = (app.job.offers(), app.marks.keys())
+  guesses = marked.filter(number => not offers[number].has_record)
+  if guesses.min() is some(number) { return :guess(number) }
+  if not app.job.hinted.has(app.selected) { return :earlier_change }
+  doubtful = marked.filter(number => app.marks.get(number) != app.job.hint(number))
+  if doubtful.has(app.selected) { return :moved_hint }
+  :other_mark(doubtful.min() else panic("the fault's wall fits marks that are all on hints"))
 }
