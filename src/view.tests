@@ -1,7 +1,7 @@
 // A Session runs the view with no terminal.
 
 import extra/tui { Frame, Style }
-import ./cells
+import ./cells { Cell }
 import ./puzzle
 import ./week { Week }
 
@@ -148,6 +148,26 @@ test "an echo that has grown isn't called the same when both days' run off the p
 
   // This is the bottom of the plot, at 15 m.
   expect cells.of(frame)[18][23].style == styles.today_only
+}
+
+// Returns a column of the plot from the top down, on a screen of 22 rows. The line runs along the
+// top of the fourth cell, or of the third while following.
+fn plot_column(frame: Frame, column: Int, rows_below: Int = 5) -> List<Cell> {
+  cells.of(frame)[11..22 - rows_below].map(row => row[8 + column])
+}
+
+fn glyphs(column: [Cell]) -> Text { column.map(cell => "{cell.glyph}").join("") }
+
+test "a change shows in the overlay though neither day's echo is tall enough for a dot" {
+  (seed, metres) = each((24, 21), (2, 30))
+  var app = App.new(Week.new(seed, :friday))
+  column = plot_column(frame_after(edit app, right.repeat(metres - 1) + "]", rows: 22), metres)
+  expect app.scope.cursor == metres
+  expect glyphs(column) == "┊┊⡀⠉┊┊" and column[2].style == styles.installed_only
+
+  squeezed = plot_column(frame_after(edit app, "e{left}]", rows: 22), metres, rows_below: 7)
+  expect app.scope.cursor == metres
+  expect glyphs(squeezed) == "┊⡀⠉┊" and squeezed[1].style == styles.installed_only
 }
 
 test "a socket with no record says so before and after it's bought" {
