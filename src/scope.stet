@@ -99,6 +99,24 @@ pub fn Scope.bars(self, point: TestPoint, step: Size, reach: Size, full_reach: S
   if front_height.abs() > back_height.abs() { (front, shorter) } else { (shorter, back) }
 }
 
+// A change that has a bar in the difference has bars of two lengths in the overlay.
+pub proof fn overlay_shows_every_change(
+  scope: Scope,
+  point: TestPoint,
+  step: Size,
+  reach: Size,
+  full_reach: Size,
+) {
+  require point.installed is not none and reach <= full_reach
+
+  spec overlay = Scope { ..scope, mode: :overlay }
+  spec difference = Scope { ..scope, mode: :difference }
+  claim if difference.bars(point, step, reach, full_reach) != (0, 0) {
+    (today, installed) = overlay.bars(point, step, reach, full_reach)
+    today != installed
+  }
+}
+
 // Moves to the nearest echo on one side that can be seen at this gain, on a plot that reaches
 // `reach` dots each way. `direction` is 1 or -1.
 pub fn Scope.jump_to_echo(edit self, point: TestPoint, direction: Int, reach: Size) {

@@ -168,7 +168,7 @@ test "the overlay calls an echo the same only if the difference shows nothing th
     difference.next_mode()
     colors = echo_styles(overlay, point, rows, lent_rows)
     if not echo_styles(difference, point, rows, lent_rows).is_empty() {
-      expect colors != [styles.signal]
+      expect colors.any(color => color != styles.signal)
     }
 
     if today.sign() == installed.sign() {
@@ -177,5 +177,37 @@ test "the overlay calls an echo the same only if the difference shows nothing th
 
     expect echo_styles(overlay, unchanged, rows, lent_rows).all(color => color == styles.signal)
     overlay.turn_gain(1)
+  }
+}
+
+// The heights are in tenths of a dot, so they fall on each side of where one rounds to a dot.
+test "the smallest change that the difference draws is in the overlay too, and ] stops there" (
+  gain: u8,
+  rows: u8,
+) {
+  var overlay = knobs_at(0, each(-1..=2))
+  overlay.turn_gain(Int(gain) % 10 - 1)
+  (frame_rows, lent_rows) = (6 + Int(rows) % 30, each(0, 2))
+  full_reach = reach(frame_rows + lent_rows)
+  tenth = overlay.full_scale_millivolts() * 100_000 / full_reach
+  for today in [-4, -3, -1, 0, 1, 3, 4] {
+    for installed in [-4, -3, -1, 0, 1, 3, 4] {
+      point = echo_at(2, today * tenth, installed * tenth)
+      var difference = copy overlay, jumped = copy overlay
+      difference.next_mode()
+      is_drawn = not echo_styles(difference, point, frame_rows, lent_rows).is_empty()
+      taller = if today.abs() >= installed.abs() { today } else { installed }
+      color = if taller == today { styles.today_only } else { styles.installed_only }
+      expect echo_styles(overlay, point, frame_rows, lent_rows)
+        == if is_drawn { [color] } else { [] }
+
+      var frame = Frame.new((20, frame_rows)), one_dot = Frame.new((20, frame_rows))
+      draw(edit frame, overlay, point, [], lent_rows)
+      draw(edit one_dot, overlay, echo_at(2, taller.sign() * 6 * tenth, 0), [], lent_rows)
+      expect (frame.text() == one_dot.text()) == (is_drawn or taller == 0)
+
+      jumped.jump_to_echo(point, 1, full_reach)
+      expect jumped.cursor == if is_drawn { 2 } else { 0 }
+    }
   }
 }
