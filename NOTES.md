@@ -21,6 +21,8 @@
 16. A job with a hint never earns three stars.
 17. I'm never told to doubt a mark that's on a hint I bought, or to look for an earlier change on
     that trace.
+18. A change that the difference draws is never missing or all "same" in the overlay, at the same
+    gain.
 
 ## Other rules
 - The fourth floor shares one branching cable, so a fault anywhere on it takes out the whole floor.
@@ -46,8 +48,9 @@
 - A socket reflects half of a wave, and the cabinet and the tester none. Cable loses nothing.
 - A trace has 256 time steps, and leaves out the pulse itself.
 - The fault's echo is at least 0.5 mV, of a 1 V pulse, on every socket that has an installation trace.
-- In the overlay, an echo whose change would show in the difference is never all "same". If both
-  days' run off the plot, its tip has the taller one's color.
+- In the overlay, if a change would show in the difference and both days' echoes run off the plot,
+  the tip has the taller one's color. If neither is tall enough for a dot, the taller gets one, on
+  its own side of the line and in its day's color, and `[` and `]` stop there. A tie goes to today.
 - The cabinet's trace alone always leaves two or more walls at the fault's distance. Later days have
   more sockets, more such walls and a deeper fault.
 - A repair after a wrong wall earns one star, and one that's over par or had a hint earns two. Par

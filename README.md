@@ -119,6 +119,8 @@ Proved about traces:
 - A fault changes nothing in a trace before twice its distance. At that step, a break never lowers
   the trace and a short never raises it.
 - Repeating a test gives the same trace. It depends only on the wiring, the fault and the socket.
+- A change that gets a bar in the difference gets bars of two different lengths in the overlay, at
+  the same gain and plot height. Drawing and coloring those bars is only tested.
 
 Proved about a job:
 - You get a trace only once you've bought it or the job is over. You pay the asking price, once.

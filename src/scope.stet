@@ -78,6 +78,9 @@ fn Scope.heights(self, point: TestPoint, step: Size) -> (Int, Int) {
 // Returns how many dots tall an echo is, on a plot that reaches `reach` dots each way. One that's
 // too tall is cut off at the edge.
 fn Scope.dots(self, height: Int, reach: Size) -> Int {
+  // It shows if it's at least half a dot tall.
+  claim (result != 0) == (2 * height.abs() * reach >= @full_scale_millivolts() * 1_000_000)
+
   full_scale = @full_scale_millivolts() * 1_000_000
   min((height.abs() * reach + full_scale / 2) / full_scale, reach) * height.sign()
 }
@@ -89,14 +92,21 @@ fn Scope.squeezed_dots(self, height: Int, reach: Size, full_reach: Size) -> Int 
 }
 
 // Returns `heights` in dots. Cutting off or rounding can make two heights look equal, so if their
-// difference would show at this gain, the smaller one loses a dot.
+// difference would show at this gain, the smaller one loses a dot. If neither has one to lose, the
+// taller gains one, and a tie goes to the one in front.
 pub fn Scope.bars(self, point: TestPoint, step: Size, reach: Size, full_reach: Size) -> (Int, Int) {
   (front_height, back_height) = @heights(point, step)
   front = @squeezed_dots(front_height, reach, full_reach)
   back = @squeezed_dots(back_height, reach, full_reach)
   if front != back or @dots(front_height - back_height, full_reach) == 0 { return (front, back) }
-  shorter = front - front.sign()
-  if front_height.abs() > back_height.abs() { (front, shorter) } else { (shorter, back) }
+  longer = max(front.abs(), 1)
+  (front_dots, back_dots) = if front_height.abs() >= back_height.abs() {
+    (longer, longer - 1)
+  } else {
+    (longer - 1, longer)
+  }
+
+  (front_dots * front_height.sign(), back_dots * back_height.sign())
 }
 
 // A change that has a bar in the difference has bars of two lengths in the overlay.
@@ -111,9 +121,9 @@ pub proof fn overlay_shows_every_change(
 
   spec overlay = Scope { ..scope, mode: :overlay }
   spec difference = Scope { ..scope, mode: :difference }
-  claim if difference.bars(point, step, reach, full_reach) != (0, 0) {
-    (today, installed) = overlay.bars(point, step, reach, full_reach)
-    today != installed
+  claim if difference.bars(point, step, reach, full_reach) returns change
+      and overlay.bars(point, step, reach, full_reach) returns days {
+    change == (0, 0) or days.0 != days.1
   }
 }
 
