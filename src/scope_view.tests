@@ -211,3 +211,43 @@ test "the smallest change that the difference draws is in the overlay too, and ]
     }
   }
 }
+
+// Has echoes at every metre. Many are missing on one day, or the same on both.
+fn crowded_point(edit rng: random.Rng) -> TestPoint {
+  var point = echo_at(0, 0, 0), installed = List.filled(trace_steps, 0)
+  for metres in 0..=127 {
+    heights = List.filled_by(2, _ => rng.between(-600_000_000, 600_000_000) >> rng.below(6)) + [0]
+    point.today[2 * metres] = heights[rng.below(3)]
+    installed[2 * metres] = heights[rng.below(3)]
+  }
+
+  TestPoint { ..point, installed }
+}
+
+// At the next zoom, each metre has a column to itself.
+test "a cell that two metres share has a day's color only if neither has the other's" (seed: u32) {
+  var rng = random.new(seed)
+  point = crowded_point(edit rng)
+  (rows, lent_rows, gain) = (rng.between(3, 40), each(0, 2), rng.between(-1, 8))
+  [together, apart] = [-1, 0].map(zoom => {
+    var knobs = knobs_at(0, zoom), frame = Frame.new((8 + 128, rows))
+    knobs.turn_gain(gain)
+    draw(edit frame, knobs, point, [], lent_rows)
+    cells.of(frame)
+  }) else panic("there are two zooms")
+
+  for row in 0..rows - 2 {
+    for column in 0..64 {
+      alone = apart[row][8 + 2 * column..10 + 2 * column].filter(cell => is_braille(cell.glyph))
+      cell = together[row][8 + column]
+      expect is_braille(cell.glyph) == not alone.is_empty()
+      if alone.is_empty() { continue }
+
+      has_today = alone.any(metre => metre.style == styles.today_only)
+      has_installed = alone.any(metre => metre.style == styles.installed_only)
+      expect (cell.style == styles.today_only) == (has_today and not has_installed)
+      expect (cell.style == styles.installed_only) == (has_installed and not has_today)
+      expect (cell.style == styles.signal) == not (has_today or has_installed)
+    }
+  }
+}
