@@ -23,6 +23,7 @@
     that trace.
 18. A change that the difference draws is never missing or all "same" in the overlay, at the same
     gain.
+19. Where two metres share a cell, neither one's change is drawn in the other day's color.
 
 ## Other rules
 - The fourth floor shares one branching cable, so a fault anywhere on it takes out the whole floor.
@@ -51,6 +52,10 @@
 - In the overlay, if a change would show in the difference and both days' echoes run off the plot,
   the tip has the taller one's color. If neither is tall enough for a dot, the taller gets one, on
   its own side of the line and in its day's color, and `[` and `]` stop there. A tie goes to today.
+- At the widest zoom, take the color that each of a cell's two metres would give it alone. If one is
+  today's and the other installation day's, the cell is "mixed", which the legend shows only at that
+  zoom. Otherwise a day's color outranks "same". One metre with dots that only today has gives
+  today's color, even if installation day has dots on the other side of the line in that cell.
 - The cabinet's trace alone always leaves two or more walls at the fault's distance. Later days have
   more sockets, more such walls and a deeper fault.
 - A repair after a wrong wall earns one star, and one that's over par or had a hint earns two. Par

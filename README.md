@@ -62,6 +62,10 @@ sockets and junctions echo too, and every echo rattles around the branches again
 | e | follow the echo at the cursor, or stop | , . | a stronger or a weaker path |
 | h | buy a hint, for $50 and the third star | | |
 
+At the widest zoom, two metres share a column, and each cell has only one color. Where one metre
+would have today's color and the other installation day's, the overlay uses a fourth, which the
+legend calls "mixed". Zoom in with `+` to tell them apart.
+
 To try it, run `tmp/main --seed 1` and press Enter, then `v ] m`, `1 y ] m`, Tab, Enter and `y`.
 
 A job pays $400, less traces and hints. A wrong wall costs $150, and a second one ends the job. You
@@ -181,9 +185,9 @@ Only tested:
   refusing one, and that a job's first hint and all of Monday's are for sale.
 - Par, against a model that tries every way to spend a budget, and the week and its payslip.
 - What's drawn. Tests read the plan back glyph by glyph and compare it with the wiring, and check
-  the lit spots, the echoes and the ruler at each distance, the overlay's colors at each gain, and
-  that `[` and `]` stop at just the echoes that are drawn, on short and tall screens, following
-  or not.
+  the lit spots, the echoes and the ruler at each distance, the overlay's colors at each gain and
+  zoom, and that `[` and `]` stop at just the echoes that are drawn, on short and tall screens,
+  following or not.
 - That the screen gives nothing away. Tests play beside a decoy job, which has another fault and
   other unbought traces, and compare every glyph and color.
 - That every page is whole at 80 by 22, that a smaller window shows the notice, and that the game

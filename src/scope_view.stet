@@ -80,26 +80,29 @@ fn draw_cell(
   full_reach: Size,
 ) {
   baseline = 2 * window.rows
-  var front = 0, back = 0
+  var dots = 0, has_today = false, has_installed = false
   for side in 0..2 {
     step = (2 * (window.scrolled + column) + side) * 2 / window.dots_per_metre
     (front_bar, back_bar) = scope.bars(point, step, reach(frame.rows), full_reach)
-    front |= bar_bits(side, baseline - 4 * row, front_bar)
-    back |= bar_bits(side, baseline - 4 * row, back_bar)
+    front = bar_bits(side, baseline - 4 * row, front_bar)
+    back = bar_bits(side, baseline - 4 * row, back_bar)
+    dots |= front | back
+
+    // Each side is judged alone, since at the widest zoom it's a metre of its own.
+    if front == back { continue }
+    if (front | back) == back { has_installed = true } else { has_today = true }
   }
 
-  both = front | back
-  if both == 0 { return }
-  glyph = Char.of(u32(blank_braille + both)) else panic("every braille pattern is a character")
-  style = if front == back {
-    styles.signal
-  } else if both == back {
-    styles.installed_only
-  } else {
-    styles.today_only
-  }
+  if dots == 0 { return }
+  glyph = Char.of(u32(blank_braille + dots)) else panic("every braille pattern is a character")
+  frame.put(gutter + column, row, "{glyph}", cell_style(has_today, has_installed))
+}
 
-  frame.put(gutter + column, row, "{glyph}", style)
+table cell_style(has_today: Bool, has_installed: Bool) -> Style {
+  false | false => styles.signal
+  true  | false => styles.today_only
+  false | true  => styles.installed_only
+  true  | true  => styles.mixed
 }
 
 // Returns the dots that a bar from the baseline covers on one side of a cell, whose top dot is

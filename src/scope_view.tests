@@ -248,6 +248,7 @@ test "a cell that two metres share has a day's color only if neither has the oth
       expect (cell.style == styles.today_only) == (has_today and not has_installed)
       expect (cell.style == styles.installed_only) == (has_installed and not has_today)
       expect (cell.style == styles.signal) == not (has_today or has_installed)
+      expect (cell.style == styles.mixed) == (has_today and has_installed)
     }
   }
 }

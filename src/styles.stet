@@ -10,6 +10,7 @@ pub const cursor = Style { color: :cyan, bold: true }
 pub const signal = Style { color: :green }
 pub const today_only = Style { color: :yellow, bold: true }
 pub const installed_only = Style { color: :numbered(213), dim: true }
+pub const mixed = Style { color: :numbered(33), italic: true }
 pub const lit = Style { color: :cyan, reverse: true }
 pub const suspect = Style { color: :yellow, bold: true }
 pub const selected = Style { reverse: true }

@@ -192,6 +192,9 @@ fn oscilloscope(app: App) -> Size {
     heading.push(Run { text: "   ⡇same", style: styles.signal })
     heading.push(Run { text: "  ⡇today", style: styles.today_only })
     heading.push(Run { text: "  ⡇installation day", style: styles.installed_only })
+    if app.scope.dots_per_metre() == 1 {
+      heading.push(Run { text: "  ⡇mixed", style: styles.mixed })
+    }
   }
 
   ui.styled_text(heading, wraps: false)

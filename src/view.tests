@@ -180,21 +180,23 @@ test "at the widest zoom, a vanished echo that shares its cells with a new one i
 
   // Column 8 has 16 and 17 m.
   widest = frame_after(edit app, "-", rows: 22)
-  expect colors(plot_column(widest, 8)[..3]).all(color => color != styles.today_only)
-  mixed = style_of(widest, "⡇mixed") else panic("the legend has no mixed")
-  expect colors(plot_column(widest, 8)[..3]) == List.filled(3, mixed)
-  expect colors(plot_column(widest, 7).filter(cell => cell.glyph is not ' ' | '⠉'))
-    .all(color => { color == styles.installed_only })
-
+  expect style_of(widest, "⡇mixed") == styles.mixed
+  expect colors(plot_column(widest, 8)[..3]) == List.filled(3, styles.mixed)
+  neighbor = plot_column(widest, 7).filter(cell => cell.glyph is not ' ' | '⠉')
+  expect not neighbor.is_empty() and neighbor.all(cell => cell.style == styles.installed_only)
   expect frame_after(edit app, "+", rows: 22).runs() == before.runs()
 }
 
 test "at the widest zoom, the tips of an echo that shrank and one that grew are mixed" {
   var app = App.new(Week.new(1, :friday))
   frame = frame_after(edit app, right.repeat(22) + up.repeat(3) + "-", rows: 22)
-  column = colors(plot_column(frame, 11))
-  expect column[0] != styles.today_only and column[0] == style_of(frame, "⡇mixed")
-  expect column[1..4] == List.filled(3, styles.signal)
+  expect colors(plot_column(frame, 11)[..4]) == [styles.mixed] + List.filled(3, styles.signal)
+}
+
+test "the legend has mixed only in the overlay at the widest zoom" {
+  var app = monday()
+  (zoom, view) = (each("-", "", "+", "++"), each("", "v", "vv"))
+  expect screen_after(edit app, zoom + view).contains("mixed") == (zoom == "-" and view == "")
 }
 
 test "a socket with no record says so before and after it's bought" {
