@@ -115,6 +115,14 @@ test "the payslip gives the pay after hints" {
   expect game.press("\t\ryn").contains("Friday     ★★☆    $270")
 }
 
+test "the payslip outlasts more presses of n, and Enter starts the next week" {
+  var game = new_game(:friday)
+  payslip = game.press("hy2yhy\t\rynnn")
+  expect payslip.contains("Friday     ★★☆    $270") and payslip.contains("Enter next week")
+  monday = game.press("\r")
+  expect monday.contains("Monday, seed 2") and monday.contains("Pay $400")
+}
+
 test "h does nothing once the job is over, on a trace with a hint, without one or with no record" {
   var game = new_game(:friday)
   _ = game.press("hy2yhy" + each("\t\ry", "sa\rya\ry"))
