@@ -122,3 +122,46 @@ test "whatever is typed in a small window, the game goes on as if it had never s
     expect window.resize(80, 24) == screen and not window.session.has_quit()
   }
 }
+
+// Every key that types a character, and the others that the game knows.
+fn all_keys() -> List<Text> {
+  List.filled_by(95, code => "{Char(u8(32 + code))}") + keys_to_mash.filter(keys => keys[0] < ' ')
+}
+
+// Returns the finished job or the payslip that's on the screen, by its stars and its pay.
+fn Window.result(edit self) -> Text? {
+  screen = @press("")
+  if @session.has_quit() or not (screen.contains("★") or screen.contains("☆")) { return none }
+  if screen.contains("payslip") { "the payslip" } else { "{@game.week.today.title}'s stars" }
+}
+
+test "pressing any key again never takes away a result that it has just shown" {
+  var window = friday(80, 22), results = Set<Text>()
+  for keys in "\rhy2yhy\t\ry".char_list() {
+    _ = window.press("{keys}")
+    before = window.result()
+    for key in all_keys() {
+      var trial = Window { game: window.game, session: ui.Session.new((80, 22)) }
+      _ = trial.press(key)
+      shown = trial.result() else continue
+      if shown == before { continue }
+      results.add(shown)
+      for _ in 0..3 {
+        _ = trial.press(key)
+        expect trial.result() == shown
+      }
+    }
+  }
+
+  expect results == Set.of(["Friday's stars", "the payslip"])
+}
+
+test "only Enter and q do anything on the payslip" {
+  var window = friday(80, 22)
+  payslip = window.press("\rhy2yhy\t\ryn")
+  for key in all_keys() {
+    var trial = Window { game: window.game, session: ui.Session.new((80, 22)) }
+    expect (trial.press(key) == payslip) == (key != "\r")
+    expect trial.session.has_quit() == (key == "q")
+  }
+}
