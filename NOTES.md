@@ -64,7 +64,7 @@
 - On every page, the notice for a small window gives the size that's needed and the size that it
   has, and says that Ctrl-C quits. It wraps, and ends in … if it still doesn't fit. Even Ctrl-Z does
   nothing there, and a question that was waiting is still waiting afterwards.
-- After Friday's payslip comes a new week, whose seed is one more, counting round at 100,000.
+- Enter on Friday's payslip starts a new week, whose seed is one more, counting round at 100,000.
 
 ## Hints
 - A hint is for the trace on the scope, and each job starts with none bought. It replaces that

@@ -75,6 +75,9 @@ one of the cheap sockets marked `*`, which have no trace from installation day. 
 gamble, since other echoes may hide the fault's: the trace may point the other way at the fault, or
 show nothing there. You can't get at the sockets drawn as `o`.
 
+After Friday's job, `n` shows the week's payslip. There, Enter starts the next week, `q` quits, and
+`n` does nothing.
+
 ### Hints
 
 If you can't find the first change on a trace, press `h` and then `y`. For $50, the cursor goes to
@@ -194,8 +197,8 @@ Only tested:
   comes back as it was, whatever was typed there.
 - The rest of the advice, with every set of traces marked, and every mix of hints and marks on three.
 - That a seed's jobs stay the same, on 20 of them.
-- The keys, and that nothing panics. test/run.stet plays a whole week on the built program, buys a
-  hint on Friday, and follows each job's last echo.
+- The keys, that pressing one twice never skips a result, and that nothing panics. test/run.stet
+  plays a whole week on the built program, buys a hint on Friday, and follows each job's last echo.
 
 ## The code
 

@@ -67,5 +67,5 @@ pub fn payslip(week: Week) {
     style: styles.suspect,
   )
   ui.label("")
-  ui.label("n next week  q quit", style: styles.faint)
+  ui.label("Enter next week  q quit", style: styles.faint)
 }

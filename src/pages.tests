@@ -17,6 +17,6 @@ test "the payslip lists each day, and adds up the pay and the stars" {
     "",
     "You earned $595, and 4 of 9 stars.",
     "",
-    "n next week  q quit",
+    "Enter next week  q quit",
   ]
 }

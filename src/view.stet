@@ -48,7 +48,9 @@ fn window(edit app: App, columns: Size, rows: Size) {
     }
     :payslip => {
       ui.column(padding: (2, 1), () => pages.payslip(app.week))
-      if is_typed('n') { app.move_on() }
+
+      // It's n that leads here, so a double press of it mustn't leave.
+      if ui.is_pressed(:enter) { app.move_on() }
       if is_typed('q') { ui.quit() }
     }
   }

@@ -368,7 +368,7 @@ test "Friday ends with the payslip" {
   earnings = app.job.earnings()
   screen = screen_after(edit app, "n")
   expect screen.contains("Friday") and screen.contains("You earned ${earnings}, and")
-  expect screen_after(edit app, "n").contains("Monday")
+  expect screen_after(edit app, "\r").contains("Monday")
 }
 
 test "the help fits the screen, and leaves the job as it was" {

@@ -125,7 +125,8 @@ test "whatever is typed in a small window, the game goes on as if it had never s
 
 // Every key that types a character, and the others that the game knows.
 fn all_keys() -> List<Text> {
-  List.filled_by(95, code => "{Char(u8(32 + code))}") + keys_to_mash.filter(keys => keys[0] < ' ')
+  others: List<Text> = ["\x1b[A", "\x1b[B", "\x1b[C", "\x1b[D", "\x1b[H", "\t", "\r", "\x1b"]
+  List.filled_by(95, code => "{Char(u8(32 + code))}") + others
 }
 
 // Returns the finished job or the payslip that's on the screen, by its stars and its pay.
