@@ -227,3 +227,10 @@ test "the help names h, its price and the star that it costs" {
   expect help.contains("h     hint: mark the first change. It costs $50 and the third star")
   expect help.contains("Press Enter to get to work.") and not help.contains("…")
 }
+
+test "the help says that hints come off my pay too, and what a wrong wall costs" {
+  help = new_game().press("?")
+  expect help.contains("A job pays $400, less traces and hints.")
+  expect help.contains("A wrong wall costs $150, and two end the job.")
+  expect help.lines()[21].contains("Press Enter to get to work.") and not help.contains("…")
+}
