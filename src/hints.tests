@@ -1,4 +1,5 @@
 // Buys hints with the keys, in the smallest window.
+import ./job { Job }
 import ./puzzle { Day, TestPoint }
 import ./window { Window }
 
@@ -17,7 +18,7 @@ data Shown { cursor: Int, marks: List<(Int, Int)>, pay: Int, is_asking: Bool = f
 
 fn number_after(text: Str, label: Str) -> Int? {
   rest = try text.cut_text(label).1
-  (try rest.words().first()).to_int()
+  (try rest.words().first()).trim_suffix(",").to_int()
 }
 
 fn shown(screen: Str) -> Shown {
@@ -233,4 +234,30 @@ test "the help says that hints come off my pay too, and what a wrong wall costs"
   expect help.contains("A job pays $400, less traces and hints.")
   expect help.contains("A wrong wall costs $150, and two end the job.")
   expect help.lines()[21].contains("Press Enter to get to work.") and not help.contains("…")
+}
+
+// Works out the pay as a reader of the help would. Only what it says comes off the fee.
+fn pay_by_the_help(help: Str, job: Job) -> Int {
+  sentence = help.cut_text("A job pays $").1?.cut('.').0 else panic("no fee")
+  var pay = number_after(help, "A job pays $") else panic("no fee")
+  if sentence.contains("traces") { pay -= job.spent() }
+  if sentence.contains("hints") {
+    pay -= job.hinted.size * (number_after(help, "It costs $") else panic("no price for a hint"))
+  }
+
+  pay
+    - job.wrong_walls.size * (number_after(help, "wrong wall costs $") else panic("no plastering"))
+}
+
+test "whatever I buy or open, my pay is what the help says" (seed: u8, day: Day, turns: Turns) {
+  var window = Window(80, 22, day, seed)
+  help = window.press("")
+
+  // The second start opens a wall, which is often the wrong one.
+  _ = window.press("\r" + each("", "hy\t\ry"))
+  for (choice, wants_hint) in turns {
+    pay = shown(window.press(moves[choice % moves.size] + if wants_hint { "hy" } else { "" })).pay
+    if window.game.job.status is :dismissed { return }
+    expect pay == pay_by_the_help(help, window.game.job)
+  }
 }
