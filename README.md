@@ -186,6 +186,7 @@ Only tested:
   height, the list of turns, the route on the plan, and going back to the strongest path.
 - That a hint leaves the gain, zoom, view, pointer and other marks alone, which reason is given for
   refusing one, and that a job's first hint and all of Monday's are for sale.
+- That the help gives the pay that you really get.
 - Par, against a model that tries every way to spend a budget, and the week and its payslip.
 - What's drawn. Tests read the plan back glyph by glyph and compare it with the wiring, and check
   the lit spots, the echoes and the ruler at each distance, the overlay's colors at each gain and

@@ -16,7 +16,8 @@ const briefing = """
   1. Find the FIRST echo that has changed since installation day. It may be
      faint, so raise the gain. Mark it, and each wall that far away gets a ?.
   2. Buy a trace from a numbered socket, and mark its first change too.
-  3. When one ? is left, open that wall.
+  3. When one ? is left, open that wall. A job pays ${job.fee}, less traces and hints.
+     A wrong wall costs ${job.plastering}, and two end the job.
   """
 
 const key_rows: List<(Text, Text, Text, Text)> = [
@@ -34,9 +35,6 @@ const key_rows: List<(Text, Text, Text, Text)> = [
 pub fn help() {
   ui.label("Echoes in the Wiring", style: styles.title)
   ui.text(briefing)
-  ui.label(
-    "A job pays ${job.fee}, less traces. A wrong wall costs ${job.plastering}, and two end the job."
-  )
   for (key, action, second_key, second_action) in key_rows {
     ui.styled_text(
       runs: [
