@@ -54,8 +54,9 @@
   its own side of the line and in its day's color, and `[` and `]` stop there. A tie goes to today.
 - At the widest zoom, take the color that each of a cell's two metres would give it alone. If one is
   today's and the other installation day's, the cell is "mixed", which the legend shows only at that
-  zoom. Otherwise a day's color outranks "same". One metre with dots that only today has gives
-  today's color, even if installation day has dots on the other side of the line in that cell.
+  zoom. Otherwise a day's color outranks "same".
+- If one metre's echoes point opposite ways and both reach into the cell that has the line, that
+  metre gives the cell today's color, at every zoom.
 - The cabinet's trace alone always leaves two or more walls at the fault's distance. Later days have
   more sockets, more such walls and a deeper fault.
 - A repair after a wrong wall earns one star, and one that's over par or had a hint earns two. Par

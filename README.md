@@ -126,8 +126,8 @@ Proved about traces:
 - A fault changes nothing in a trace before twice its distance. At that step, a break never lowers
   the trace and a short never raises it.
 - Repeating a test gives the same trace. It depends only on the wiring, the fault and the socket.
-- A change that gets a bar in the difference gets bars of two different lengths in the overlay, at
-  the same gain and plot height. Drawing and coloring those bars is only tested.
+- Wherever the difference has a bar, the two days' bars in the overlay differ, at the same gain and
+  plot height. Drawing and coloring those bars is only tested.
 
 Proved about a job:
 - You get a trace only once you've bought it or the job is over. You pay the asking price, once.
@@ -196,7 +196,7 @@ Only tested:
   other unbought traces, and compare every glyph and color.
 - That every page is whole at 80 by 22, that a smaller window shows the notice, and that the game
   comes back as it was, whatever was typed there.
-- The rest of the advice, with every set of traces marked, and every mix of hints and marks on three.
+- The rest of the advice, with every set of traces marked, and with hints bought or moved on three.
 - That a seed's jobs stay the same, on 20 of them.
 - The keys, that pressing one twice never skips a result, and that nothing panics. test/run.stet
   plays a whole week on the built program, buys a hint on Friday, and follows each job's last echo.

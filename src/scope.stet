@@ -109,7 +109,7 @@ pub fn Scope.bars(self, point: TestPoint, step: Size, reach: Size, full_reach: S
   (front_dots * front_height.sign(), back_dots * back_height.sign())
 }
 
-// A change that has a bar in the difference has bars of two lengths in the overlay.
+// Wherever the difference has a bar, the two days' bars in the overlay differ.
 pub proof fn overlay_shows_every_change(
   scope: Scope,
   point: TestPoint,
