@@ -1,14 +1,13 @@
 // Follows echoes with the keys, in the smallest window.
+import ./moves
 import ./puzzle { Day }
 import ./window { Window }
-
-const right = "\x1b[C"
-const left = "\x1b[D"
+import /test/keys { enter, home, left, right, tab, up }
 
 // Starts a game, and leaves the help.
 fn new_game(day: Day = :monday, seed: Int = 1) -> Window {
   var game = Window(80, 22, day, seed)
-  _ = game.press("\r")
+  _ = game.press(enter)
   game
 }
 
@@ -49,7 +48,7 @@ test "while the job is on, every view has the sound wiring's paths" {
 
 test "a finished job's difference has the paths that the fault changed" {
   var game = new_game()
-  expect game.press("ev]m1y]m\t\ry").contains("Pay $370")
+  expect game.press("ev]m1y]m{tab}{enter}y").contains("Pay $370")
   expect lines_after(edit game, "")
     == (
       "Changed by the fault: 1 path, sum -444.44 mV",
@@ -62,13 +61,13 @@ test "a finished job's difference has the paths that the fault changed" {
       "Path 1: lost, -43.90 mV, turned at socket 23 m",
     )
 
-  expect lines_after(edit game, "\x1b[H{right.repeat(14)}") == ("Changed by the fault: no path", "")
+  expect lines_after(edit game, "{home}{right.repeat(14)}") == ("Changed by the fault: no path", "")
   expect game.press("n") == new_game(:tuesday).press("")
 }
 
 test "a lost job's other views have today's paths" {
   var game = new_game()
-  expect lines_after(edit game, "wa\rya\rye{right.repeat(15)}{each("", "vv")}")
+  expect lines_after(edit game, "wa{enter}ya{enter}ye{right.repeat(15)}{each("", "vv")}")
     == (
       "Today's wiring: 10 paths, sum -43.29, rest +11.58 mV",
       "Path 1: -87.79 mV, turns at fault 15 m",
@@ -126,7 +125,7 @@ test "the five strongest come in order, whatever their sign" {
   var game = new_game()
   expect heights_after(edit game, "v]e") == ["+32.92", "+32.92", "-16.46", "-16.46", "+8.23"]
   for _ in 0..5 { expect not path_after(edit game, ",").contains("fault") }
-  expect heights_after(edit game, "m1y]m\t\ry0{right.repeat(8)}")
+  expect heights_after(edit game, "m1y]m{tab}{enter}y0{right.repeat(8)}")
     == ["lost, -43.90", "new, +6.50", "new, +6.50", "new, -3.25", "new, -3.25"]
 }
 
@@ -135,14 +134,15 @@ test "moving the cursor, changing trace or view, or finishing the job goes back 
 
   // Both traces have their marks at 15 m, so changing trace doesn't move the cursor.
   expect path_after(edit game, "1y{right.repeat(15)}m0{right.repeat(15)}me..").starts_with("Path 3")
-  keys = each(right, left, "]", "[", "\x1b[H{right.repeat(15)}", "v", "10", "ee", "wa\rya\ry")
+  keys =
+    each(right, left, "]", "[", "{home}{right.repeat(15)}", "v", "10", "ee", "wa{enter}ya{enter}y")
   expect path_after(edit game, keys).starts_with("Path 1")
 }
 
 test "other keys leave the path that's shown" {
   var game = new_game()
   third = path_after(edit game, "v]me..")
-  keys = each("\x1b[A", "+", "m", "0", "9", "\t", "w", "\r", "wa\ry", "2n", "qn", "?.e\r", "n")
+  keys = each(up, "+", "m", "0", "9", tab, "w", enter, "wa{enter}y", "2n", "qn", "?.e{enter}", "n")
   expect path_after(edit game, keys) == third and third.starts_with("Path 3")
 }
 
@@ -210,14 +210,14 @@ test "the route to 4E runs through a ?, and the next path has its own" {
 test "a * socket shows what the sound wiring leaves unexplained" {
   var game = new_game(:wednesday)
   expect game.press("{right.repeat(15)}m1y").contains("Look at each ? with e,")
-  screen = game.press("e\t")
+  screen = game.press("e{tab}")
   expect screen.contains("Socket 1: today") and screen.contains("= 36 m   today -50.19 mV")
   expect lines_after(edit game, "").0
     == "Sound wiring: 62 paths, sum -53.61, rest -17.03, unexplained +3.43 mV"
   expect heights_after(edit game, "") == ["-7.32", "-7.32", "-7.32", "-7.32", "-7.32"]
 
   // The next ? is at 36 m too.
-  for (keys, metres) in [("\t\t", 20), ("\t", 12)] {
+  for (keys, metres) in [("{tab}{tab}", 20), (tab, 12)] {
     expect game.press(keys).contains("= {metres} m   today")
     expect lines_after(edit game, "") == ("Sound wiring: no path, unexplained 0 mV", "")
   }
@@ -228,7 +228,7 @@ test "a * socket shows what the sound wiring leaves unexplained" {
 test "after the job, a * socket has today's paths in every view" {
   var game = new_game(:wednesday)
   _ = game.press("{right.repeat(15)}m")
-  while not game.game.job.is_over() { _ = game.press("\t\ry") }
+  while not game.game.job.is_over() { _ = game.press("{tab}{enter}y") }
   summary = lines_after(edit game, "1e{right.repeat(36)}{each("", "v", "vv")}").0
   expect summary.starts_with("Today's wiring: ") and summary.contains(", sum -50.19, ")
   expect not summary.contains("unexplained")
@@ -243,8 +243,8 @@ test "the help teaches following" {
 test "the footer names e during a job, and after a dear one" {
   var game = new_game(:thursday)
   expect game.press(each("", "e")).lines()[21].contains(" e follow ")
-  _ = game.press("v{"\x1b[A".repeat(8)}]m1y2y3y4y5y0")
-  while not game.game.job.is_over() { _ = game.press("\t\ry") }
+  _ = game.press("v{up.repeat(8)}]m1y2y3y4y5y0")
+  while not game.game.job.is_over() { _ = game.press("{tab}{enter}y") }
   footer = copy game.press("").lines()[21]
   expect footer.contains("Traces cost $1") and footer.trim_end().ends_with(" e follow  q quit")
 }
@@ -278,33 +278,7 @@ fn expect_to_explain_the_readout(screen: Str, is_over: Bool) {
   expect screen.count("…") == if lines[19].trim_end().ends_with(" m, …") { 1 } else { 0 }
 }
 
-type Choices = List<u8> where it.size <= 24
-
-const moves: List<Text> = [
-  right,
-  right.repeat(9),
-  right.repeat(30),
-  left,
-  "\x1b[H",
-  "]",
-  "[",
-  "v",
-  ".",
-  "....",
-  ",",
-  "ee",
-  "0",
-  "1y",
-  "2y",
-  "3y",
-  "4y",
-  "5y",
-  "m",
-  "hy",
-  "\t",
-  "\t\ry",
-  "v]m\t\ry",
-]
+type Choices = List<u8> where it.size <= 36
 
 test "whatever I press, the paths explain the height that the scope gives" (
   seed: u8,
@@ -314,7 +288,7 @@ test "whatever I press, the paths explain the height that the scope gives" (
   var game = new_game(day, seed)
   _ = game.press("e")
   for choice in choices {
-    screen = game.press(moves[choice % moves.size])
+    screen = game.press(moves.pick(moves.while_following, choice))
     expect_to_explain_the_readout(screen, game.game.job.is_over())
   }
 }

@@ -1,15 +1,14 @@
 // Buys hints with the keys, in the smallest window.
 import ./job { Job }
+import ./moves
 import ./puzzle { Day, TestPoint }
 import ./window { Window }
-
-const right = "\x1b[C"
-const home = "\x1b[H"
+import /test/keys { enter, escape, home, right, tab }
 
 // Starts a game, and leaves the help.
 fn new_game(day: Day = :monday, seed: Int = 1) -> Window {
   var game = Window(80, 22, day, seed)
-  _ = game.press("\r")
+  _ = game.press(enter)
   game
 }
 
@@ -41,7 +40,7 @@ test "h asks first, and a yes marks the first change for $50" {
   expect asking.contains("Buy a hint for $50? It marks the first change. Two stars at most.  y/n")
   expect shown(asking) == Shown { cursor: 0, marks: [], pay: 400, is_asking: true }
   expect game.press("h1m]") == asking
-  expect game.press(each("n", "\x1b")) == before
+  expect game.press(each("n", escape)) == before
 
   screen = game.press("hy")
   expect shown(screen) == Shown { cursor: 15, marks: [(0, 15)], pay: 350 }
@@ -54,7 +53,7 @@ test "two hints win a job with two stars, and the next job starts with none" {
   expect shown(screen) == Shown { cursor: 17, marks: [(0, 15), (1, 17)], pay: 270 }
   expect screen.contains("One wall fits")
 
-  won = game.press("\t\ry")
+  won = game.press("{tab}{enter}y")
   expect won.contains("Pay $270") and won.contains("★★☆ Traces cost $30. Par is $30.")
   expect shown(game.press("2h")) == Shown { cursor: 0, marks: [(0, 15), (1, 17)], pay: 270 }
 
@@ -105,28 +104,28 @@ test "a hint goes back to the strongest path if it moves the cursor" {
 
 test "a hint after a wrong wall leaves one star" {
   var game = new_game()
-  expect game.press("wa\ryhy").contains("Pay $200")
-  won = game.press("1yv]m\t\ry")
+  expect game.press("wa{enter}yhy").contains("Pay $200")
+  won = game.press("1yv]m{tab}{enter}y")
   expect won.contains("You found the") and won.contains("Pay $170") and won.contains("★☆☆")
 }
 
 test "the payslip gives the pay after hints" {
   var game = new_game(:friday)
   expect shown(game.press("hy2yhy")).marks == [(0, 19), (2, 2)]
-  expect game.press("\t\ryn").contains("Friday     ★★☆    $270")
+  expect game.press("{tab}{enter}yn").contains("Friday     ★★☆    $270")
 }
 
 test "the payslip outlasts more presses of n, and Enter starts the next week" {
   var game = new_game(:friday)
-  payslip = game.press("hy2yhy\t\rynnn")
+  payslip = game.press("hy2yhy{tab}{enter}ynnn")
   expect payslip.contains("Friday     ★★☆    $270") and payslip.contains("Enter next week")
-  monday = game.press("\r")
+  monday = game.press(enter)
   expect monday.contains("Monday, seed 2") and monday.contains("Pay $400")
 }
 
 test "h does nothing once the job is over, on a trace with a hint, without one or with no record" {
   var game = new_game(:friday)
-  _ = game.press("hy2yhy" + each("\t\ry", "sa\rya\ry"))
+  _ = game.press("hy2yhy" + each("{tab}{enter}y", "sa{enter}ya{enter}y"))
   before = game.press("{each(0, 1, 3)}{home}m")
   expect before.contains("n next") and game.press("h") == before and game.press("y") == before
 }
@@ -184,13 +183,8 @@ fn first_changed_metre(point: TestPoint) -> Int {
   metres
 }
 
-// None of these leaves a question waiting, or buys a hint.
-const moves: List<Text> = "\x1b[A \x1b[B \x1b[H ] + v e . m ]m \t w a 0 1y 2y 3y 4y 5y \t\ry".split(
-  ' '
-).map(keys => "{keys}")
-
 // Each is a move to make before h, and whether to say yes if h asks.
-type Turns = List<(u8, Bool)> where it.size <= 16
+type Turns = List<(u8, Bool)> where it.size <= 24
 
 test "whatever I've pressed, a hint moves just the cursor and its mark, and is paid for once" (
   seed: u8,
@@ -199,7 +193,7 @@ test "whatever I've pressed, a hint moves just the cursor and its mark, and is p
 ) {
   var window = new_game(day, seed), bought = Set<Size>()
   for (choice, agrees) in turns {
-    pay = shown(window.press(moves[choice % moves.size])).pay
+    pay = shown(window.press(moves.pick(moves.between_hints, choice))).pay
     before = copy window.game
     var scope = copy before.scope, marks = copy before.marks, charge = 0
     if shown(window.press("h")).is_asking {
@@ -254,9 +248,11 @@ test "whatever I buy or open, my pay is what the help says" (seed: u8, day: Day,
   help = window.press("")
 
   // The second start opens a wall, which is often the wrong one.
-  _ = window.press("\r" + each("", "hy\t\ry"))
+  _ = window.press(enter + each("", "hy{tab}{enter}y"))
   for (choice, wants_hint) in turns {
-    pay = shown(window.press(moves[choice % moves.size] + if wants_hint { "hy" } else { "" })).pay
+    pay = shown(
+      window.press(moves.pick(moves.between_hints, choice) + if wants_hint { "hy" } else { "" })
+    ).pay
     if window.game.job.status is :dismissed { return }
     expect pay == pay_by_the_help(help, window.game.job)
   }

@@ -2,6 +2,7 @@
 import sockets { FakeSignals }
 import system { FakeEnv, FakeLog, FakeStdin, FakeStdout }
 import unix { FakeTerminal }
+import /test/keys { ctrl_c, ctrl_z, enter, escape, up }
 
 with Env = FakeEnv.new(),
   Log = FakeLog.new(),
@@ -25,7 +26,7 @@ test "q and y quit, and the terminal is put back" {
 
 test "Ctrl-C isn't a success" {
   run_as_written()
-  Stdin.after(1s, "\x03")
+  Stdin.after(1s, ctrl_c)
   expect main() == 130
 }
 
@@ -34,7 +35,7 @@ test "the game outlasts a window of 1 by 1, and Ctrl-C quits from there" {
   (Terminal.columns, Terminal.rows) = (40, 10)
   resize_after(1s, 1, 1)
   Stdin.after(2s, "qy")
-  Stdin.after(3s, "\x03")
+  Stdin.after(3s, ctrl_c)
   expect main() == 130 and Terminal.mode is :normal
   expect Stdout.out.contains("small.")
 }
@@ -43,8 +44,8 @@ test "Ctrl-Z gives the terminal back to the shell, but not while the window is t
   run_as_written()
   (rows, suspensions) = each((22, 1), (21, 0))
   Terminal.rows = rows
-  Stdin.after(1s, "\x1a")
-  Stdin.after(2s, "\x03")
+  Stdin.after(1s, ctrl_z)
+  Stdin.after(2s, ctrl_c)
   expect main() == 130
 
   // This leaves the full screen, as quitting does too.
@@ -59,18 +60,20 @@ fn question_outlasts(keys: Str, delay: Duration) -> Bool {
   Stdin.after(3s, keys)
   resize_after(3s + delay, 80, 24)
   Stdin.after(5s, "y")
-  Stdin.after(6s, "\x03")
+  Stdin.after(6s, ctrl_c)
   main() == 0
 }
 
 test "an Escape at the notice isn't kept for when the window has grown" {
   run_as_written()
-  expect question_outlasts("\x1b", 10ms)
+  expect question_outlasts(escape, 10ms)
 }
 
 test "no key at the notice acts later, however soon the window grows" {
   run_as_written()
-  key = each("n", "\x1b", "\x1b[A", "\x1b[", "\x1bO", "\x1bn", "\x1b[200~n\x1b[201~")
+
+  // The last four are two unfinished codes, Alt-n and a pasted n.
+  key = each("n", escape, up, "\x1b[", "\x1bO", "\x1bn", "\x1b[200~n\x1b[201~")
   expect question_outlasts(key.repeat(each(1..=3)), each(2ms, 49ms, 51ms, 1s))
 }
 
@@ -89,7 +92,7 @@ test "it says so if there's no terminal" {
 test "the options choose the building and the day" {
   run_as_written()
   Env.arguments = ["--seed", "42", "--day", "tuesday"]
-  Stdin.after(1s, "\r")
+  Stdin.after(1s, enter)
   Stdin.after(2s, "qy")
   expect main() == 0 and Stdout.out.contains("Tuesday, seed 42")
 }

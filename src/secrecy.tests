@@ -3,9 +3,11 @@
 import extra/term_ui as ui
 import extra/tui { Run }
 import ./app { App, decoy }
+import ./moves
 import ./puzzle { Day }
 import ./view
 import ./week { Week }
+import /test/keys { enter, right, tab }
 
 fn runs_after(edit game: App, keys: Str) -> List<List<Run>> {
   var session = ui.Session.new((80, 24))
@@ -27,7 +29,7 @@ fn press_in_both(edit game: App, keys: Str, choice: Size) {
 
 test "nothing leaks in a job with right and wrong marks, a wrong wall and a purchase" {
   var game = App.new(Week.new(1, :monday))
-  for choice, key in "\rwa\ry\r]mv]m\t\rn\t\rn2n1y]m]m[mvv+-?\rqn0\t\r".char_list() {
+  for choice, key in "{enter}wa{enter}y{enter}]mv]m{tab}{enter}n{tab}{enter}n2n1y]m]m[mvv+-?{enter}qn0{tab}{enter}".char_list() {
     press_in_both(edit game, "{key}", choice)
   }
 
@@ -41,7 +43,7 @@ test "following leaks nothing, before the fault's distance, at it or beyond it" 
   var game = App.new(Week.new(1, :wednesday))
   press_in_both(edit game, each("e", "ev", "1ye"), 0)
   for metres in 1..=45 {
-    for key in ["\x1b[C", ".", "..."] { press_in_both(edit game, key, 3 * metres) }
+    for key in [right, ".", "..."] { press_in_both(edit game, key, 3 * metres) }
   }
 }
 
@@ -51,17 +53,13 @@ test "nothing leaks when a hint is offered, bought, put back or refused" {
   expect game.job.hinted == Set.of([0, 1])
 }
 
-const moves: List<Text> = "\x1b[A \x1b[B \x1b[C \x1b[D \x1b[H [ ] + - v e . , m h hy w a s d \t \r y n ? q 0 1 2 3 4 5 1y 2y 3y 4y 5y ]m v]m\t \t\ry".split(
-  ' '
-).map(keys => "{keys}")
-
-type Choices = List<u8> where it.size <= 16
+type Choices = List<u8> where it.size <= 20
 
 test "nothing leaks whatever keys are pressed" (seed: u8, day: Day, choices: Choices) {
   var game = App.new(Week.new(seed, day))
   press_in_both(edit game, each("", "e"), seed)
   for choice in choices {
     if game.job.is_over() { return }
-    press_in_both(edit game, moves[choice % moves.size], choice)
+    press_in_both(edit game, moves.pick(moves.anything, choice), choice)
   }
 }

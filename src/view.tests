@@ -2,8 +2,10 @@
 
 import extra/tui { Frame, Style }
 import ./cells { Cell }
+import ./moves
 import ./puzzle
 import ./week { Week }
+import /test/keys { down, enter, escape, home, left, right, tab, up }
 
 fn monday() -> App { App.new(Week.new(1, :monday)) }
 
@@ -38,12 +40,6 @@ test "the plan shows the cable and its sockets" {
   }
 }
 
-const up = "\x1b[A"
-const down = "\x1b[B"
-const home = "\x1b[H"
-const right = "\x1b[C"
-const left = "\x1b[D"
-
 test "the arrows and letters work the scope" {
   var app = monday()
   expect screen_after(edit app, "{right}{right}{right}{left}").contains("step 4 = 2 m")
@@ -69,7 +65,7 @@ test "on a tall screen, ] stops at a first change that a short one doesn't show"
 
 test "] goes by the screen's new height, even straight after a resize or the help" {
   var app = App.new(Week.new(0, :wednesday)), session = ui.Session.new((80, 24))
-  (before, after) = each(("v3y", "]"), ("v3y?", "\r]"))
+  (before, after) = each(("v3y", "]"), ("v3y?", "{enter}]"))
   session.send_keys(before)
   _ = session.render((edit provider) => with ui.View = edit provider { show(edit app) })
   session.resize((80, 50))
@@ -248,15 +244,15 @@ test "a bad mark on a trace that has a record sends me to an earlier change" {
 test "Escape declines a purchase, a wall or quitting" {
   var app = monday()
   before = screen_after(edit app, "wa")
-  expect screen_after(edit app, each("1", "\r", "q")).contains("y/n")
-  expect screen_after(edit app, "\x1b") == before
+  expect screen_after(edit app, each("1", enter, "q")).contains("y/n")
+  expect screen_after(edit app, escape) == before
   expect screen_after(edit app, "y") == before and not app.wants_to_quit
 }
 
 test "m flags the ruler and the suspects, and Tab points at one" {
   var app = monday()
   expect screen_after(edit app, "").contains("[0]")
-  screen = screen_after(edit app, "v]m\t")
+  screen = screen_after(edit app, "v]m{tab}")
   expect screen.contains("─M─") and screen.contains("[?]")
   expect not screen_after(edit app, "a").contains("[?]")
   expect screen_after(edit app, "d").contains("[?]")
@@ -321,7 +317,7 @@ test "a number that no socket has does nothing" {
 test "a job can be won with the keys" {
   var app = monday()
   expect screen_after(edit app, "v]m1y]m2y]m").contains("One wall fits your marks")
-  expect screen_after(edit app, "\t\r").contains("A mistake costs $150.")
+  expect screen_after(edit app, "{tab}{enter}").contains("A mistake costs $150.")
   expect not app.job.is_over()
   screen = screen_after(edit app, "y")
   expect screen.contains("You found the short!") and screen.contains("[X]")
@@ -330,13 +326,13 @@ test "a job can be won with the keys" {
 
 test "two wrong walls lose the job, and show where the fault was" {
   var app = monday()
-  expect screen_after(edit app, "\r").contains("The fault is in plain cable")
-  first = screen_after(edit app, "wa\ry")
+  expect screen_after(edit app, enter).contains("The fault is in plain cable")
+  first = screen_after(edit app, "wa{enter}y")
   expect first.contains("one more try") and first.contains("[#]") and first.contains("Pay $250")
   expect not first.contains("X")
-  expect screen_after(edit app, "\r").contains("opened this wall already")
+  expect screen_after(edit app, enter).contains("opened this wall already")
   expect screen_after(edit app, "a").contains("Find the first echo")
-  expect screen_after(edit app, "\r").contains("A mistake ends the job.")
+  expect screen_after(edit app, enter).contains("A mistake ends the job.")
   last = screen_after(edit app, "y")
   expect last.contains("The short was at the X.") and last.contains("Pay $0")
   expect last.count("X") == 3
@@ -344,7 +340,7 @@ test "two wrong walls lose the job, and show where the fault was" {
 
 test "after a job, a break is called one, and each ruler has its X under the first change" {
   var app = App.new(Week.new(1, :tuesday))
-  _ = screen_after(edit app, "v{up.repeat(8)}]m1y]m2y]m3y]m\t\ry")
+  _ = screen_after(edit app, "v{up.repeat(8)}]m1y]m2y]m3y]m{tab}{enter}y")
   for number in 0..=3 {
     frame = frame_after(edit app, "{number}{home}]")
     expect frame.text().contains("You found the break!") and frame.text().contains("change +")
@@ -358,17 +354,17 @@ test "after a job, a break is called one, and each ruler has its X under the fir
 test "n goes on to Tuesday" {
   var app = monday()
   expect screen_after(edit app, "n").contains("Monday, seed 1")
-  expect screen_after(edit app, "wa\rya\ryn").contains("Tuesday, seed 1")
+  expect screen_after(edit app, "wa{enter}ya{enter}yn").contains("Tuesday, seed 1")
 }
 
 test "Friday ends with the payslip" {
   var app = App.new(Week.new(1, :friday))
   _ = screen_after(edit app, "v{up.repeat(8)}]m")
-  while not app.job.is_over() { _ = screen_after(edit app, "\t\ry") }
+  while not app.job.is_over() { _ = screen_after(edit app, "{tab}{enter}y") }
   earnings = app.job.earnings()
   screen = screen_after(edit app, "n")
   expect screen.contains("Friday") and screen.contains("You earned ${earnings}, and")
-  expect screen_after(edit app, "\r").contains("Monday")
+  expect screen_after(edit app, enter).contains("Monday")
 }
 
 test "the help fits the screen, and leaves the job as it was" {
@@ -376,7 +372,7 @@ test "the help fits the screen, and leaves the job as it was" {
   before = screen_after(edit app, "v]m")
   help = screen_after(edit app, "?m1")
   expect help.contains("Press Enter to get to work.") and not help.contains("…")
-  expect screen_after(edit app, "\r") == before
+  expect screen_after(edit app, enter) == before
 }
 
 test "q asks before it quits, since it's next to the pointer's keys" {
@@ -389,51 +385,13 @@ test "q asks before it quits, since it's next to the pointer's keys" {
 
 type Choices = List<u8> where it.size <= 40
 
-// Random keys would seldom get as far as a purchase or a wall, so some of these are sequences.
-const moves: List<Text> = [
-  up,
-  left,
-  right,
-  down,
-  home,
-  "[",
-  "]",
-  "+",
-  "-",
-  "v",
-  "m",
-  "h",
-  "hy",
-  "w",
-  "a",
-  "s",
-  "d",
-  "\t",
-  "\r",
-  "y",
-  "n",
-  "?",
-  "0",
-  "1",
-  "1y",
-  "2y",
-  "3y",
-  "4y",
-  "5y",
-  "9",
-  "]m",
-  "v]m\t",
-  "\t\ry",
-  "\ry",
-]
-
 test "no keys break the game, cut a line short or show the fault early" (
   seed: u8,
   choices: Choices,
 ) {
   var app = App.new(Week.new(seed, each(puzzle.Day.monday, :wednesday)))
   for choice in choices {
-    screen = screen_after(edit app, moves[choice % moves.size])
+    screen = screen_after(edit app, moves.pick(moves.without_following, choice))
     expect not screen.contains("…")
     expect app.job.is_over() or not screen.contains("X")
   }

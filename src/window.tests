@@ -1,9 +1,11 @@
 // Plays in a window that's resized. One Session lasts through each test, as it does in a game.
 import extra/term_ui as ui
 import ./app { App }
+import ./moves
 import ./puzzle { Day }
 import ./view
 import ./week { Week }
+import /test/keys { down, enter, escape, home, left, right, tab, up }
 
 pub type Window { game: App, session: ui.Session }
 
@@ -34,18 +36,18 @@ fn is_notice(screen: Str, columns: Int, rows: Int) -> Bool {
 
 test "a short window says that it's too small, and sells me nothing" {
   var window = Window(80, 12)
-  for keys in ["", "\r", "1", "y", "q", "y"] { expect is_notice(window.press(keys), 80, 12) }
+  for keys in ["", enter, "1", "y", "q", "y"] { expect is_notice(window.press(keys), 80, 12) }
   expect not window.session.has_quit()
   expect window.resize(80, 24).contains("Press Enter to get to work.")
-  screen = window.press("\r")
+  screen = window.press(enter)
   expect screen.contains("Pay $400") and screen.contains("1 4B Rossi        $30")
 }
 
 test "a question waits while the window is too narrow" {
   var window = Window(80, 24)
-  before = window.press("\rv]m1y]m\t\r")
+  before = window.press("{enter}v]m1y]m{tab}{enter}")
   expect is_notice(window.resize(79, 24), 79, 24)
-  for key in ["y", "n", "\x1b"] { expect is_notice(window.press(key), 79, 24) }
+  for key in ["y", "n", escape] { expect is_notice(window.press(key), 79, 24) }
   expect window.resize(80, 24) == before and before.contains("Open this wall (corridor)?")
   screen = window.press("y")
   expect screen.contains("You found the short!") and screen.contains("Pay $370")
@@ -56,7 +58,7 @@ test "a job can be won at 80 by 22, and can't be left at 80 by 21" {
   help = window.press("")
   expect help.contains("Echoes in the Wiring") and help.contains("Press Enter to get to work.")
   expect not help.contains("…")
-  won = window.press("\rv]m1y]m\t\ry")
+  won = window.press("{enter}v]m1y]m{tab}{enter}y")
   expect won.contains("Monday")
     and won.contains("You found the short!")
     and won.contains("Pay $370")
@@ -74,7 +76,19 @@ test "the notice wraps, and a tiny window shows the start of it" {
 // Each step is from the one before: the help, a job, a refusal, each kind of question, a wrong
 // wall, the help again, a finished job and the payslip.
 const tour: List<Text> = [
-  "", "\r", "\r", "1", "yv]m", "h", "y", "q", "nsa\r", "y", "?", "\ra\ry", "n",
+  "",
+  enter,
+  enter,
+  "1",
+  "yv]m",
+  "h",
+  "y",
+  "q",
+  "nsa{enter}",
+  "y",
+  "?",
+  "{enter}a{enter}y",
+  "n",
 ]
 
 // Friday has the most sockets to list, and is followed by the payslip.
@@ -100,11 +114,7 @@ test "every page is whole at 80 by 22, and gives way to the notice just below th
   expect window.game.page is :payslip
 }
 
-type Keys = List<u8> where it.size <= 8
-
-const keys_to_mash: List<Text> = "\x1b[A \x1b[B \x1b[C \x1b[D \x1b[H [ ] + - v e . , m h hy w a s d \t \r \x1b y n ? q 0 1 2 5 2y \ry qy".split(
-  ' '
-).map(keys => "{keys}")
+type Keys = List<u8> where it.size <= 12
 
 test "whatever is typed in a small window, the game goes on as if it had never shrunk" (
   columns: u8,
@@ -118,14 +128,14 @@ test "whatever is typed in a small window, the game goes on as if it had never s
     screen = undisturbed.press(keys)
     expect window.press(keys) == screen
     _ = window.resize(width, height)
-    for key in mashed { _ = window.press(keys_to_mash[key % keys_to_mash.size]) }
+    for choice in mashed { _ = window.press(moves.pick(moves.anything, choice)) }
     expect window.resize(80, 24) == screen and not window.session.has_quit()
   }
 }
 
 // Every key that types a character, and the others that the game knows.
 fn all_keys() -> List<Text> {
-  others: List<Text> = ["\x1b[A", "\x1b[B", "\x1b[C", "\x1b[D", "\x1b[H", "\t", "\r", "\x1b"]
+  others: List<Text> = [up, down, right, left, home, tab, enter, escape]
   List.filled_by(95, code => "{Char(u8(32 + code))}") + others
 }
 
@@ -138,7 +148,7 @@ fn Window.result(edit self) -> Text? {
 
 test "pressing any key again never takes away a result that it has just shown" {
   var window = friday(80, 22), results = Set<Text>()
-  for keys in "\rhy2yhy\t\ry".char_list() {
+  for keys in "{enter}hy2yhy{tab}{enter}y".char_list() {
     _ = window.press("{keys}")
     before = window.result()
     for key in all_keys() {
@@ -159,10 +169,10 @@ test "pressing any key again never takes away a result that it has just shown" {
 
 test "only Enter and q do anything on the payslip" {
   var window = friday(80, 22)
-  payslip = window.press("\rhy2yhy\t\ryn")
+  payslip = window.press("{enter}hy2yhy{tab}{enter}yn")
   for key in all_keys() {
     var trial = Window { game: window.game, session: ui.Session.new((80, 22)) }
-    expect (trial.press(key) == payslip) == (key != "\r")
+    expect (trial.press(key) == payslip) == (key != enter)
     expect trial.session.has_quit() == (key == "q")
   }
 }

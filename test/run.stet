@@ -6,6 +6,7 @@ import net
 import settings
 import tasks
 import extra/tui
+import ./keys { enter, right, tab, up }
 
 // Plays the program's output on `screen`, which is a terminal emulator, until that shows `text`.
 fn wait_for(terminal: net.Conn, edit screen: tui.Pane, text: Str) {
@@ -18,14 +19,14 @@ fn wait_for(terminal: net.Conn, edit screen: tui.Pane, text: Str) {
 // Turns to the difference at full gain, marks the first change in every trace that has a record,
 // and opens the wall that's left. The cabinet's mark comes from a hint, if `takes_hint` is true.
 fn winning_keys(screen: Str, takes_hint: Bool) -> Text {
-  var keys = "v" + "\x1b[A".repeat(9) + if takes_hint { "hy" } else { "]m" }
+  var keys = "v" + up.repeat(9) + if takes_hint { "hy" } else { "]m" }
 
   // The sockets are listed below the header and the cabinet, and a price with a * has no record.
   for row, line in screen.lines()[2..7] {
     if line.contains("$") and not line.contains("*") { keys.add("{row + 1}y]m") }
   }
 
-  keys + "\t\ry"
+  keys + "{tab}{enter}y"
 }
 
 fn main() {
@@ -45,7 +46,7 @@ fn main() {
   screen.resize(80, 24)
   if Exec.resize(terminal, 24, 80) is not :done { panic("its window can't be enlarged") }
   wait_for(terminal, edit screen, "Press Enter to get to work.")
-  terminal.add("\r".bytes)
+  terminal.add(enter.bytes)
   for day in ["Monday", "Tuesday", "Wednesday", "Thursday", "Friday"] {
     wait_for(terminal, edit screen, "{day}, seed")
     wait_for(terminal, edit screen, "? help")  // The last row, so the whole frame has arrived.
@@ -54,7 +55,7 @@ fn main() {
     wait_for(terminal, edit screen, "n next")
 
     // The longest search is for the paths that the fault changed, at the end of the trace.
-    terminal.add("e{"\x1b[C".repeat(127)}".bytes)
+    terminal.add("e{right.repeat(127)}".bytes)
     wait_for(terminal, edit screen, "step 254 = 127 m")
     wait_for(terminal, edit screen, "Changed by the fault: ")
     terminal.add("n".bytes)
