@@ -1,178 +1,163 @@
 // Buys hints with the keys, in the smallest window.
 import ./job { Job }
-import ./moves
+import ./moves { lose_friday, open_suspect, win_friday_by_hints, wrong_wall_on_monday }
+import ./player { Player }
 import ./puzzle { Day, TestPoint }
-import ./window { Window }
-import /test/keys { enter, escape, home, right, tab }
-
-// Starts a game, and leaves the help.
-fn new_game(day: Day = :monday, seed: Int = 1) -> Window {
-  var game = Window(80, 22, day, seed)
-  _ = game.press(enter)
-  game
-}
+import ./screen { Screen, number_after }
+import /test/keys { enter, escape, home, right }
 
 // `marks` has each marked trace's number and metres.
 data Shown { cursor: Int, marks: List<(Int, Int)>, pay: Int, is_asking: Bool = false }
 
-fn number_after(text: Str, label: Str) -> Int? {
-  rest = try text.cut_text(label).1
-  (try rest.words().first()).trim_suffix(",").to_int()
-}
-
-fn shown(screen: Str) -> Shown {
-  var marks = List<(Int, Int)>()
-  for number, line in screen.lines()[1..7] {
-    if number_after(line, " M ") is some(metres) { marks.push((number, metres)) }
-  }
-
+fn shown(screen: Screen) -> Shown {
   Shown {
-    cursor: number_after(screen, " = ") else panic("no readout"),
-    marks,
-    pay: number_after(screen, "Pay $") else panic("no pay"),
-    is_asking: screen.contains("y/n"),
+    cursor: screen.cursor(),
+    marks: screen.marks(),
+    pay: screen.pay(),
+    is_asking: screen.is_asking(),
   }
 }
 
 test "h asks first, and a yes marks the first change for $50" {
-  var game = new_game()
-  (before, asking) = (game.press(""), game.press("h"))
+  var player = Player()
+  (before, asking) = (player.look(), player.press("h"))
   expect asking.contains("Buy a hint for $50? It marks the first change. Two stars at most.  y/n")
   expect shown(asking) == Shown { cursor: 0, marks: [], pay: 400, is_asking: true }
-  expect game.press("h1m]") == asking
-  expect game.press(each("n", escape)) == before
+  expect player.press("h1m]") == asking
+  expect player.press(each("n", escape)) == before
 
-  screen = game.press("hy")
+  screen = player.press("hy")
   expect shown(screen) == Shown { cursor: 15, marks: [(0, 15)], pay: 350 }
   expect screen.contains("2 walls fit")
 }
 
 test "two hints win a job with two stars, and the next job starts with none" {
-  var game = new_game()
-  screen = game.press("hy1yhy")
+  var player = Player()
+  screen = player.press("hy1yhy")
   expect shown(screen) == Shown { cursor: 17, marks: [(0, 15), (1, 17)], pay: 270 }
   expect screen.contains("One wall fits")
 
-  won = game.press("{tab}{enter}y")
+  won = player.press(open_suspect)
   expect won.contains("Pay $270") and won.contains("★★☆ Traces cost $30. Par is $30.")
-  expect shown(game.press("2h")) == Shown { cursor: 0, marks: [(0, 15), (1, 17)], pay: 270 }
+  expect shown(player.press("2h")) == Shown { cursor: 0, marks: [(0, 15), (1, 17)], pay: 270 }
 
-  tuesday = game.press("n")
+  tuesday = player.press("n")
   expect tuesday.contains("Tuesday") and tuesday.contains("Pay $400")
-  expect shown(game.press("hy")) == Shown { cursor: 13, marks: [(0, 13)], pay: 350 }
+  expect shown(player.press("hy")) == Shown { cursor: 13, marks: [(0, 13)], pay: 350 }
 }
 
 test "a hint replaces a later mark with a change that's too faint to see" {
-  var game = new_game(:friday, seed: 2)
-  expect shown(game.press("v]m")).marks == [(0, 30)]
-  screen = game.press("hy")
+  var player = Player(:friday, seed: 2)
+  expect player.press("v]m").marks() == [(0, 30)]
+  screen = player.press("hy")
   expect shown(screen) == Shown { cursor: 26, marks: [(0, 26)], pay: 350 }
   expect screen.contains("change -17.34 mV") and screen.contains("5 walls fit")
   expect screen.contains("today minus installation day") and screen.contains("+500mV")
 }
 
 test "a hint costs the same if my mark was right, and h then puts it back for free" {
-  var game = new_game()
-  expect shown(game.press("v]m")).marks == [(0, 15)]
-  hinted = game.press("hy")
+  var player = Player()
+  expect player.press("v]m").marks() == [(0, 15)]
+  hinted = player.press("hy")
   expect shown(hinted) == Shown { cursor: 15, marks: [(0, 15)], pay: 350 }
-  expect shown(game.press("m{home}")) == Shown { cursor: 0, marks: [], pay: 350 }
-  for keys in ["h", "h", "hy"] { expect game.press(keys) == hinted }
-  expect shown(game.press("{right}m")).marks == [(0, 16)]
-  expect game.press("h") == hinted
+  expect shown(player.press("m{home}")) == Shown { cursor: 0, marks: [], pay: 350 }
+  for keys in ["h", "h", "hy"] { expect player.press(keys) == hinted }
+  expect player.press("{right}m").marks() == [(0, 16)]
+  expect player.press("h") == hinted
 }
 
 test "a * socket has no hint" {
-  var game = new_game(:wednesday)
-  refused = game.press("1yh")
+  var player = Player(:wednesday)
+  refused = player.press("1yh")
   expect refused.contains("This socket has no record, and so no hint.")
   expect shown(refused) == Shown { cursor: 0, marks: [], pay: 395 }
 
-  screen = game.press("0hy")
+  screen = player.press("0hy")
   expect shown(screen) == Shown { cursor: 15, marks: [(0, 15)], pay: 345 }
   expect screen.contains("5 walls fit")
 }
 
 test "a hint goes back to the strongest path if it moves the cursor" {
-  var game = new_game()
-  expect game.press("e{right.repeat(10)}.").contains("Path 2:")
-  screen = game.press("hy")
-  expect shown(screen).cursor == 15
+  var player = Player()
+  expect player.press("e{right.repeat(10)}.").contains("Path 2:")
+  screen = player.press("hy")
+  expect screen.cursor() == 15
   expect screen.contains("Sound wiring: 9 paths") and screen.contains("Path 1:")
-  expect game.press(".h").contains("Path 2:")
+  expect player.press(".h").contains("Path 2:")
 }
 
 test "a hint after a wrong wall leaves one star" {
-  var game = new_game()
-  expect game.press("wa{enter}yhy").contains("Pay $200")
-  won = game.press("1yv]m{tab}{enter}y")
+  var player = Player()
+  expect player.press("{wrong_wall_on_monday}hy").contains("Pay $200")
+  won = player.press("1yv]m{open_suspect}")
   expect won.contains("You found the") and won.contains("Pay $170") and won.contains("★☆☆")
 }
 
 test "the payslip gives the pay after hints" {
-  var game = new_game(:friday)
-  expect shown(game.press("hy2yhy")).marks == [(0, 19), (2, 2)]
-  expect game.press("{tab}{enter}yn").contains("Friday     ★★☆    $270")
+  var player = Player(:friday)
+  expect player.press("hy2yhy").marks() == [(0, 19), (2, 2)]
+  expect player.press("{open_suspect}n").contains("Friday     ★★☆    $270")
 }
 
 test "the payslip outlasts more presses of n, and Enter starts the next week" {
-  var game = new_game(:friday)
-  payslip = game.press("hy2yhy{tab}{enter}ynnn")
+  var player = Player(:friday)
+  payslip = player.press("{win_friday_by_hints}nnn")
   expect payslip.contains("Friday     ★★☆    $270") and payslip.contains("Enter next week")
-  monday = game.press(enter)
+  monday = player.press(enter)
   expect monday.contains("Monday, seed 2") and monday.contains("Pay $400")
 }
 
 test "h does nothing once the job is over, on a trace with a hint, without one or with no record" {
-  var game = new_game(:friday)
-  _ = game.press("hy2yhy" + each("{tab}{enter}y", "sa{enter}ya{enter}y"))
-  before = game.press("{each(0, 1, 3)}{home}m")
-  expect before.contains("n next") and game.press("h") == before and game.press("y") == before
+  var player = Player(:friday)
+  _ = player.press("hy2yhy" + each(open_suspect, lose_friday))
+  before = player.press("{each(0, 1, 3)}{home}m")
+  expect before.contains("n next") and player.press("h") == before and player.press("y") == before
 }
 
 // This job's traces cost $100, so a third hint could leave exactly nothing.
 test "h says when my pay can't cover another hint, and still puts back those that I have" {
-  var game = new_game(:tuesday, seed: 2)
-  hinted = shown(game.press("hy1yhy2y0"))
-  expect game.press("2h")
+  var player = Player(:tuesday, seed: 2)
+  hinted = shown(player.press("hy1yhy2y0"))
+  expect player.press("2h")
     .contains("No more hints: with every trace and one wrong wall, another would leave no pay.")
-  expect shown(game.press("y")) == Shown { cursor: 0, marks: hinted.marks, pay: 240 }
-  expect shown(game.press("0m{home}h")) == hinted
+  expect shown(player.press("y")) == Shown { cursor: 0, marks: hinted.marks, pay: 240 }
+  expect shown(player.press("0m{home}h")) == hinted
 }
 
 // Returns the rest of the advice, if it says that no wall fits.
-fn doubt(screen: Str) -> Text? {
-  "{try screen.lines()[20].trim_end().strip_prefix("No wall fits your marks. ")}"
+fn doubt(screen: Screen) -> Text? {
+  "{try screen.advice().strip_prefix("No wall fits your marks. ")}"
 }
 
 const raise_the_gain = "Raise the gain: is there an earlier, fainter change?"
 
 test "on a trace whose mark is on its hint, the advice doubts the cabinet's mark" {
-  var game = new_game(:friday, seed: 2)
-  screen = game.press("v]m1yhy")
-  expect shown(screen).marks == [(0, 30), (1, 17)]
+  var player = Player(:friday, seed: 2)
+  screen = player.press("v]m1yhy")
+  expect screen.marks() == [(0, 30), (1, 17)]
   expect doubt(screen) == "Doubt the cabinet's mark first."
-  expect doubt(game.press("0")) == raise_the_gain
+  expect doubt(player.press("0")) == raise_the_gain
 
-  mended = game.press("hy")
+  mended = player.press("hy")
   expect shown(mended) == Shown { cursor: 26, marks: [(0, 26), (1, 17)], pay: 270 }
   expect mended.contains("3 walls fit")
 }
 
 test "the advice says that h puts back a hint that I've moved, and doubts it from elsewhere" {
-  var game = new_game()
-  screen = game.press("hy1yhy{right}m")
-  expect shown(screen).marks == [(0, 15), (1, 18)]
+  var player = Player()
+  screen = player.press("hy1yhy{right}m")
+  expect screen.marks() == [(0, 15), (1, 18)]
   expect doubt(screen) == "This mark is off its hint, and h puts it back."
-  expect doubt(game.press("0")) == "Doubt the mark on socket 1 first."
+  expect doubt(player.press("0")) == "Doubt the mark on socket 1 first."
 
-  mended = game.press("1h")
+  mended = player.press("1h")
   expect mended.contains("One wall fits") and shown(mended).pay == 270
 }
 
 test "a mark on a * socket is still doubted first after a hint" {
-  var game = new_game(:wednesday)
-  expect doubt(game.press("1y{right}m0hy")) == "Doubt the mark on socket 1 first: it has no record."
+  var player = Player(:wednesday)
+  expect doubt(player.press("1y{right}m0hy"))
+    == "Doubt the mark on socket 1 first: it has no record."
 }
 
 // This goes by the two days' heights alone.
@@ -191,14 +176,14 @@ test "whatever I've pressed, a hint moves just the cursor and its mark, and is p
   day: Day,
   turns: Turns,
 ) {
-  var window = new_game(day, seed), bought = Set<Size>()
+  var player = Player(day, seed), bought = Set<Size>()
   for (choice, agrees) in turns {
-    pay = shown(window.press(moves.pick(moves.between_hints, choice))).pay
-    before = copy window.game
+    pay = player.press(moves.pick(moves.between_hints, choice)).pay()
+    before = copy player.app
     var scope = copy before.scope, marks = copy before.marks, charge = 0
-    if shown(window.press("h")).is_asking {
+    if player.press("h").is_asking() {
       expect not bought.has(before.selected)
-      _ = window.press(if agrees { "y" } else { "n" })
+      _ = player.press(if agrees { "y" } else { "n" })
       if agrees {
         bought.add(before.selected)
         charge = 50
@@ -211,23 +196,23 @@ test "whatever I've pressed, a hint moves just the cursor and its mark, and is p
       marks[before.selected] = metres
     }
 
-    expect shown(window.press("")).pay == pay - charge
-    expect window.game.scope == scope and window.game.marks == marks
-    expect window.game.pointer == before.pointer and window.game.selected == before.selected
+    expect player.look().pay() == pay - charge
+    expect player.app.scope == scope and player.app.marks == marks
+    expect player.app.pointer == before.pointer and player.app.selected == before.selected
   }
 }
 
 test "the help names h, its price and the star that it costs" {
-  help = Window(80, 22).press("")
+  help = Player.launch().look()
   expect help.contains("h     hint: mark the first change. It costs $50 and the third star")
   expect help.contains("Press Enter to get to work.") and not help.contains("…")
 }
 
 test "the help says that hints come off my pay too, and what a wrong wall costs" {
-  help = new_game().press("?")
+  help = Player().press("?")
   expect help.contains("A job pays $400, less traces and hints.")
   expect help.contains("A wrong wall costs $150, and two end the job.")
-  expect help.lines()[21].contains("Press Enter to get to work.") and not help.contains("…")
+  expect help.footer().contains("Press Enter to get to work.") and not help.contains("…")
 }
 
 // Works out the pay as a reader of the help would. Only what it says comes off the fee.
@@ -244,16 +229,15 @@ fn pay_by_the_help(help: Str, job: Job) -> Int {
 }
 
 test "whatever I buy or open, my pay is what the help says" (seed: u8, day: Day, turns: Turns) {
-  var window = Window(80, 22, day, seed)
-  help = window.press("")
+  var player = Player.launch(day, seed)
+  help = player.look()
 
   // The second start opens a wall, which is often the wrong one.
-  _ = window.press(enter + each("", "hy{tab}{enter}y"))
+  _ = player.press(enter + each("", "hy{open_suspect}"))
   for (choice, wants_hint) in turns {
-    pay = shown(
-      window.press(moves.pick(moves.between_hints, choice) + if wants_hint { "hy" } else { "" })
-    ).pay
-    if window.game.job.status is :dismissed { return }
-    expect pay == pay_by_the_help(help, window.game.job)
+    _ = player.press(moves.pick(moves.between_hints, choice))
+    pay = player.press(if wants_hint { "hy" } else { "" }).pay()
+    if player.app.job.status is :dismissed { return }
+    expect pay == pay_by_the_help(help.text, player.app.job)
   }
 }
