@@ -5,7 +5,7 @@ import ./cells { Cell }
 
 // The layout is written out here, and not taken from the code that draws it.
 const heading_row = 10
-pub const gutter = 8
+const gutter = 8
 
 pub type Screen {
   pub readonly text: Text,
@@ -58,6 +58,10 @@ pub fn Screen.path(self) -> Text { @line(@row_from_bottom(3)) }
 pub fn Screen.plot(self) -> List<List<Cell>> {
   @runs[heading_row + 1..@ruler_row()].map(row => copy cells.of_row(row, @columns)[gutter..])
 }
+
+// Returns its cells from the top down. In 22 rows, the line runs along the top of the fourth cell,
+// or of the third while following.
+pub fn Screen.plot_column(self, column: Int) -> List<Cell> { @plot().map(row => row[column]) }
 
 pub fn Screen.flag_style(self, symbol: Str) -> Style? {
   @runs[@ruler_row()].first_where(run => run.text == symbol)?.style
