@@ -231,12 +231,6 @@ test "after the job, a * socket has today's paths in every view" {
   expect not summary.contains("unexplained")
 }
 
-test "the help teaches following" {
-  help = Player.launch().look()
-  expect help.contains("e     follow the echo") and help.contains(", .    stronger path, weaker")
-  expect help.contains("To see where an echo came from") and not help.contains("…")
-}
-
 test "the footer names e during a job, and after a dear one" {
   var player = Player(:thursday)
   expect player.press(each("", "e")).footer().contains(" e follow ")

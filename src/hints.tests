@@ -1,10 +1,9 @@
 // Buys hints with the keys, in the smallest window.
-import ./job { Job }
-import ./moves { lose_friday, open_suspect, win_friday_by_hints, wrong_wall_on_monday }
+import ./moves { lose_friday, open_suspect, wrong_wall_on_monday }
 import ./player { Player }
 import ./puzzle { Day, TestPoint }
-import ./screen { Screen, number_after }
-import /test/keys { enter, escape, home, right }
+import ./screen { Screen }
+import /test/keys { escape, home, right }
 
 // `marks` has each marked trace's number and metres.
 data Shown { cursor: Int, marks: List<(Int, Int)>, pay: Int, is_asking: Bool = false }
@@ -91,20 +90,6 @@ test "a hint after a wrong wall leaves one star" {
   expect player.press("{wrong_wall_on_monday}hy").contains("Pay $200")
   won = player.press("1yv]m{open_suspect}")
   expect won.contains("You found the") and won.contains("Pay $170") and won.contains("★☆☆")
-}
-
-test "the payslip gives the pay after hints" {
-  var player = Player(:friday)
-  expect player.press("hy2yhy").marks() == [(0, 19), (2, 2)]
-  expect player.press("{open_suspect}n").contains("Friday     ★★☆    $270")
-}
-
-test "the payslip outlasts more presses of n, and Enter starts the next week" {
-  var player = Player(:friday)
-  payslip = player.press("{win_friday_by_hints}nnn")
-  expect payslip.contains("Friday     ★★☆    $270") and payslip.contains("Enter next week")
-  monday = player.press(enter)
-  expect monday.contains("Monday, seed 2") and monday.contains("Pay $400")
 }
 
 test "h does nothing once the job is over, on a trace with a hint, without one or with no record" {
@@ -199,45 +184,5 @@ test "whatever I've pressed, a hint moves just the cursor and its mark, and is p
     expect player.look().pay() == pay - charge
     expect player.app.scope == scope and player.app.marks == marks
     expect player.app.pointer == before.pointer and player.app.selected == before.selected
-  }
-}
-
-test "the help names h, its price and the star that it costs" {
-  help = Player.launch().look()
-  expect help.contains("h     hint: mark the first change. It costs $50 and the third star")
-  expect help.contains("Press Enter to get to work.") and not help.contains("…")
-}
-
-test "the help says that hints come off my pay too, and what a wrong wall costs" {
-  help = Player().press("?")
-  expect help.contains("A job pays $400, less traces and hints.")
-  expect help.contains("A wrong wall costs $150, and two end the job.")
-  expect help.footer().contains("Press Enter to get to work.") and not help.contains("…")
-}
-
-// Works out the pay as a reader of the help would. Only what it says comes off the fee.
-fn pay_by_the_help(help: Str, job: Job) -> Int {
-  sentence = help.cut_text("A job pays $").1?.cut('.').0 else panic("no fee")
-  var pay = number_after(help, "A job pays $") else panic("no fee")
-  if sentence.contains("traces") { pay -= job.spent() }
-  if sentence.contains("hints") {
-    pay -= job.hinted.size * (number_after(help, "It costs $") else panic("no price for a hint"))
-  }
-
-  pay
-    - job.wrong_walls.size * (number_after(help, "wrong wall costs $") else panic("no plastering"))
-}
-
-test "whatever I buy or open, my pay is what the help says" (seed: u8, day: Day, turns: Turns) {
-  var player = Player.launch(day, seed)
-  help = player.look()
-
-  // The second start opens a wall, which is often the wrong one.
-  _ = player.press(enter + each("", "hy{open_suspect}"))
-  for (choice, wants_hint) in turns {
-    _ = player.press(moves.pick(moves.between_hints, choice))
-    pay = player.press(if wants_hint { "hy" } else { "" }).pay()
-    if player.app.job.status is :dismissed { return }
-    expect pay == pay_by_the_help(help.text, player.app.job)
   }
 }

@@ -1,4 +1,4 @@
-// Plays the game by its keys, with no terminal. Every test of the screen goes through a Player.
+// Plays the game by its keys, with no terminal.
 import extra/term_ui as ui
 import ./app { App }
 import ./moves { open_suspect }

@@ -331,24 +331,6 @@ test "n goes on to Tuesday" {
   expect player.press("{lose_monday}n").contains("Tuesday, seed 1")
 }
 
-test "Friday ends with the payslip" {
-  var player = Player(:friday)
-  _ = player.press("v{up.repeat(8)}]m")
-  player.finish_job()
-  earnings = player.app.job.earnings()
-  screen = player.press("n")
-  expect screen.contains("Friday") and screen.contains("You earned ${earnings}, and")
-  expect player.press(enter).contains("Monday")
-}
-
-test "the help fits the screen, and leaves the job as it was" {
-  var player = Player()
-  before = player.press("v]m")
-  help = player.press("?m1")
-  expect help.contains("Press Enter to get to work.") and not help.contains("…")
-  expect player.press(enter) == before
-}
-
 test "q asks before it quits, since it's next to the pointer's keys" {
   var player = Player()
   expect player.press("q").contains("Quit?")

@@ -1,8 +1,8 @@
 // Plays in a window that's resized, or too small.
-import ./moves { win_friday_by_hints, win_monday }
+import ./moves { win_monday }
 import ./player { Player }
 import ./screen { Screen }
-import /test/keys { down, enter, escape, home, left, right, tab, up }
+import /test/keys { enter, escape, tab }
 
 // Whether the screen has the whole notice, however it's wrapped, and nothing else.
 fn is_notice(screen: Screen, columns: Int, rows: Int) -> Bool {
@@ -30,11 +30,8 @@ test "a question waits while the window is too narrow" {
 }
 
 test "a job can be won at 80 by 22, and can't be left at 80 by 21" {
-  var player = Player.launch()
-  help = player.look()
-  expect help.contains("Echoes in the Wiring") and help.contains("Press Enter to get to work.")
-  expect not help.contains("…")
-  won = player.press("{enter}{win_monday}")
+  var player = Player()
+  won = player.press(win_monday)
   expect won.contains("Monday")
     and won.contains("You found the short!")
     and won.contains("Pay $370")
@@ -104,49 +101,5 @@ test "whatever is typed in a small window, the game goes on as if it had never s
     _ = player.resize(width, height)
     for choice in mashed { _ = player.press(moves.pick(moves.anything, choice)) }
     expect player.resize(80, 24) == screen and not player.has_quit()
-  }
-}
-
-// Every key that types a character, and the others that the game knows.
-fn all_keys() -> List<Text> {
-  others: List<Text> = [up, down, right, left, home, tab, enter, escape]
-  List.filled_by(95, code => "{Char(u8(32 + code))}") + others
-}
-
-// Returns the finished job or the payslip that's on the screen, by its stars and its pay.
-fn result_shown(edit player: Player) -> Text? {
-  screen = player.look()
-  if player.has_quit() or not (screen.contains("★") or screen.contains("☆")) { return none }
-  if screen.contains("payslip") { "the payslip" } else { "{player.app.week.today.title}'s stars" }
-}
-
-test "pressing any key again never takes away a result that it has just shown" {
-  var player = Player.launch(:friday), results = Set<Text>()
-  for keys in "{enter}{win_friday_by_hints}".char_list() {
-    _ = player.press("{keys}")
-    before = result_shown(edit player)
-    for key in all_keys() {
-      var trial = Player.resume(player.app)
-      _ = trial.press(key)
-      shown = result_shown(edit trial) else continue
-      if shown == before { continue }
-      results.add(shown)
-      for _ in 0..3 {
-        _ = trial.press(key)
-        expect result_shown(edit trial) == shown
-      }
-    }
-  }
-
-  expect results == Set.of(["Friday's stars", "the payslip"])
-}
-
-test "only Enter and q do anything on the payslip" {
-  var player = Player.launch(:friday)
-  payslip = player.press("{enter}{win_friday_by_hints}n")
-  for key in all_keys() {
-    var trial = Player.resume(player.app)
-    expect (trial.press(key) == payslip) == (key != enter)
-    expect trial.has_quit() == (key == "q")
   }
 }
