@@ -1,6 +1,75 @@
 import ./echo
+import ./player { Player }
 import ./puzzle { Day }
+import ./screen { Screen }
 import ./week { Week }
+import /test/keys { right }
+
+test "a socket with no record doesn't send me to the ?s before there are any" {
+  var player = Player(:wednesday, rows: 24)  // In 22 rows, ] would pass the first change.
+  screen = player.press("1y")
+  expect screen.contains("First find some walls") and not screen.contains("Look at each ?")
+  expect player.press("0v]m1").contains("Look at each ?")
+}
+
+// Returns the rest of the advice, if it says that no wall fits.
+fn doubt(screen: Screen) -> Text? {
+  "{try screen.advice().strip_prefix("No wall fits your marks. ")}"
+}
+
+const raise_the_gain = "Raise the gain: is there an earlier, fainter change?"
+
+fn doubt_of_a_guess(number: Int) -> Text {
+  "Doubt the mark on socket {number} first: it has no record."
+}
+
+test "a bad mark on a trace that has a record sends me to an earlier change" {
+  expect doubt(Player().press("m")) == raise_the_gain
+}
+
+test "a bad mark on a socket with no record is doubted there and at the cabinet" {
+  var player = Player(:wednesday, rows: 24)  // In 22 rows, ] would pass the first change.
+  question = "Test from socket 1 for $5? No record. Other echoes may hide the fault's.  y/n"
+  expect player.press("v]m1").contains(question)
+  expect doubt(player.press("y{right.repeat(3)}m")) == doubt_of_a_guess(1)
+  expect doubt(player.press("0")) == doubt_of_a_guess(1)
+  expect player.press("1m0").contains("5 walls fit.")
+}
+
+test "of two marked sockets with no record, the lower is doubted" {
+  var player = Player(:friday)
+  expect doubt(player.press("5ym")) == doubt_of_a_guess(5)
+  expect doubt(player.press("3ym")) == doubt_of_a_guess(3)
+  expect doubt(player.press("m5")) == doubt_of_a_guess(5)
+}
+
+test "a mark on a * socket is still doubted first after a hint" {
+  var player = Player(:wednesday)
+  expect doubt(player.press("1y{right}m0hy")) == doubt_of_a_guess(1)
+}
+
+test "on a trace whose mark is on its hint, the advice doubts the cabinet's mark" {
+  var player = Player(:friday, seed: 2)
+  screen = player.press("v]m1yhy")
+  expect screen.marks() == [(0, 30), (1, 17)]
+  expect doubt(screen) == "Doubt the cabinet's mark first."
+  expect doubt(player.press("0")) == raise_the_gain
+
+  mended = player.press("hy")
+  expect mended.cursor() == 26 and mended.marks() == [(0, 26), (1, 17)] and mended.pay() == 270
+  expect mended.contains("3 walls fit") and not mended.is_asking()
+}
+
+test "the advice says that h puts back a hint that I've moved, and doubts it from elsewhere" {
+  var player = Player()
+  screen = player.press("hy1yhy{right}m")
+  expect screen.marks() == [(0, 15), (1, 18)]
+  expect doubt(screen) == "This mark is off its hint, and h puts it back."
+  expect doubt(player.press("0")) == "Doubt the mark on socket 1 first."
+
+  mended = player.press("1h")
+  expect mended.contains("One wall fits") and mended.pay() == 270
+}
 
 // Each is a test point to turn to, and perhaps where to mark it.
 type Visits = List<(u8, u8?)> where it.size <= 8

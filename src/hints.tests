@@ -109,42 +109,6 @@ test "h says when my pay can't cover another hint, and still puts back those tha
   expect shown(player.press("0m{home}h")) == hinted
 }
 
-// Returns the rest of the advice, if it says that no wall fits.
-fn doubt(screen: Screen) -> Text? {
-  "{try screen.advice().strip_prefix("No wall fits your marks. ")}"
-}
-
-const raise_the_gain = "Raise the gain: is there an earlier, fainter change?"
-
-test "on a trace whose mark is on its hint, the advice doubts the cabinet's mark" {
-  var player = Player(:friday, seed: 2)
-  screen = player.press("v]m1yhy")
-  expect screen.marks() == [(0, 30), (1, 17)]
-  expect doubt(screen) == "Doubt the cabinet's mark first."
-  expect doubt(player.press("0")) == raise_the_gain
-
-  mended = player.press("hy")
-  expect shown(mended) == Shown { cursor: 26, marks: [(0, 26), (1, 17)], pay: 270 }
-  expect mended.contains("3 walls fit")
-}
-
-test "the advice says that h puts back a hint that I've moved, and doubts it from elsewhere" {
-  var player = Player()
-  screen = player.press("hy1yhy{right}m")
-  expect screen.marks() == [(0, 15), (1, 18)]
-  expect doubt(screen) == "This mark is off its hint, and h puts it back."
-  expect doubt(player.press("0")) == "Doubt the mark on socket 1 first."
-
-  mended = player.press("1h")
-  expect mended.contains("One wall fits") and shown(mended).pay == 270
-}
-
-test "a mark on a * socket is still doubted first after a hint" {
-  var player = Player(:wednesday)
-  expect doubt(player.press("1y{right}m0hy"))
-    == "Doubt the mark on socket 1 first: it has no record."
-}
-
 // This goes by the two days' heights alone.
 fn first_changed_metre(point: TestPoint) -> Int {
   installed = point.installed else panic("no record")

@@ -181,41 +181,6 @@ test "a socket with no record says so before and after it's bought" {
   expect player.press("2").contains("Test from socket 2 for $30?  y/n")
 }
 
-test "a socket with no record doesn't send me to the ?s before there are any" {
-  var player = Player(:wednesday, rows: 24)  // In 22 rows, ] would pass the first change.
-  screen = player.press("1y")
-  expect screen.contains("First find some walls") and not screen.contains("Look at each ?")
-  expect player.press("0v]m1").contains("Look at each ?")
-}
-
-fn doubts_socket(screen: Screen, number: Int) -> Bool {
-  screen.contains(
-    "No wall fits your marks. Doubt the mark on socket {number} first: it has no record."
-  )
-}
-
-test "a bad mark on a socket with no record is doubted there and at the cabinet" {
-  var player = Player(:wednesday, rows: 24)  // In 22 rows, ] would pass the first change.
-  question = "Test from socket 1 for $5? No record. Other echoes may hide the fault's.  y/n"
-  expect player.press("v]m1").contains(question)
-  expect doubts_socket(player.press("y{right.repeat(3)}m"), 1)
-  expect doubts_socket(player.press("0"), 1)
-  expect player.press("1m0").contains("5 walls fit.")
-}
-
-test "of two marked sockets with no record, the lower is doubted" {
-  var player = Player(:friday)
-  expect doubts_socket(player.press("5ym"), 5)
-  expect doubts_socket(player.press("3ym"), 3)
-  expect doubts_socket(player.press("m5"), 5)
-}
-
-test "a bad mark on a trace that has a record sends me to an earlier change" {
-  var player = Player()
-  advised = "No wall fits your marks. Raise the gain: is there an earlier, fainter change?"
-  expect player.press("m").contains(advised)
-}
-
 test "Escape declines a purchase, a wall or quitting" {
   var player = Player()
   before = player.press("wa")
