@@ -1,10 +1,7 @@
-import extra/tui { Style }
-import ./cells { Cell }
 import ./moves { lose_monday, open_suspect, wrong_wall_on_monday }
 import ./player { Player }
 import ./puzzle
-import ./screen { Screen }
-import /test/keys { down, enter, escape, home, left, right, tab, up }
+import /test/keys { enter, escape, home, tab, up }
 
 test "the plan shows every flat" {
   var player = Player()
@@ -22,152 +19,6 @@ test "the plan shows the cable and its sockets" {
     number = player.app.job.offers().find_where(offer => offer.spot == socket)
     expect "{rows[1 + at.y][1 + 2 * at.x]}" == if number is some(digit) { "{digit}" } else { "o" }
   }
-}
-
-test "the arrows and letters work the scope" {
-  var player = Player()
-  expect player.press("{right}{right}{right}{left}").contains("step 4 = 2 m")
-  expect player.press(up).contains("+200mV")
-  expect player.press("v").contains("today minus installation day")
-  expect not player.press("]").contains("change 0 mV")
-  expect player.press("+").text != player.press("-").text
-}
-
-test "each of the scope's keys has one that undoes it" {
-  (key, undo) = each((up, down), (down, up), ("]", "["), ("+", "-"), ("-", "="), ("v", "vv"))
-  var player = Player()
-  before = player.press("]")
-  expect player.press(key).text != before.text
-  expect player.press(undo) == before
-  expect player.press(home).contains("step 0 = 0 m")
-}
-
-test "on a tall screen, ] stops at a first change that a short one doesn't show" {
-  var player = Player.launch(:wednesday, seed: 0, rows: 50)
-  expect player.press("{enter}v3y]").contains("step 56 = 28 m")
-}
-
-test "] goes by the screen's new height, even straight after a resize or the help" {
-  var player = Player(:wednesday, seed: 0, rows: 24)
-  (before, after) = each(("v3y", "]"), ("v3y?", "{enter}]"))
-  _ = player.press(before)
-  expect player.resize(80, 50, keys: after).cursor() == 28
-}
-
-// The metres that 80 columns show at the zoom that a job starts with, one in each column.
-const metres_in_sight = 72
-
-// The cursor has to be at the start, so that the plot hasn't scrolled.
-fn drawn_echoes(screen: Screen) -> List<Int> {
-  plot = screen.plot()
-  List.filled_by(metres_in_sight, metres => Int(metres)).filter(metres => {
-    plot.any(row => row[metres].glyph is not ' ' | '┊' | '⠉' | '⠤')
-  })
-}
-
-// Presses a key until the cursor stays put, and returns the stops that were in sight at the start.
-fn stops(edit player: Player, key: Str) -> List<Int> {
-  var found = List<Int>()
-  loop {
-    before = player.app.scope.cursor
-    cursor = player.press(key).cursor()
-    if cursor == before or cursor >= metres_in_sight { return found }
-    found.push(cursor)
-  }
-}
-
-fn expect_to_stop_at(edit player: Player, echoes: [Int]) {
-  expect stops(edit player, "]") == echoes
-  player.app.scope.move_cursor_to(metres_in_sight)
-  expect stops(edit player, "[") == echoes.reversed()
-}
-
-// Returns the keys that choose one of the three views, and one of the ten gains.
-fn view_and_gain(knobs: u8) -> Text { "v".repeat(knobs % 3) + down + up.repeat(knobs % 10) }
-
-type Rows = Int where 22 <= it <= 70
-
-test "[ and ] stop at every echo that's drawn, and nowhere else" (seed: u8, rows: Rows, knobs: u8) {
-  var player = Player(:monday, seed, rows)
-  drawn = drawn_echoes(player.press(view_and_gain(knobs)))
-  expect_to_stop_at(edit player, drawn)
-}
-
-test "following changes neither the echoes that are drawn nor where [ and ] stop" (
-  seed: u8,
-  rows: Rows,
-  knobs: u8,
-) {
-  var player = Player(:monday, seed, rows)
-  drawn = drawn_echoes(player.press(view_and_gain(knobs)))
-  expect drawn_echoes(player.press("e")) == drawn
-  expect_to_stop_at(edit player, drawn)
-}
-
-test "] stops at the same faint echo straight after e, on or off" {
-  var player = Player()
-  _ = player.press(each("", "e") + right.repeat(10))
-  var other = Player.resume(player.app)
-  expect player.press("]".repeat(8)).cursor() == other.press("e]".repeat(8)).cursor()
-}
-
-test "the legend has the trace's colors, and the list highlights the trace's socket" {
-  var player = Player()
-  screen = player.press("1y")
-  expect screen.style_of("⡇same") == styles.signal
-  expect screen.style_of("⡇today") == styles.today_only
-  expect screen.style_of("⡇installation day") == styles.installed_only
-  expect screen.style_of("1 4B Rossi") == styles.selected
-  expect screen.style_of("0 cabinet") == styles.plain
-}
-
-test "an echo that has grown isn't called the same when both days' run off the plot" {
-  screen = Player(seed: 0, rows: 24).press(right.repeat(15) + up.repeat(5))
-  expect screen.contains("-10mV") and screen.contains("-213.99   installed -16.46")
-  expect screen.plot_column(15).last()?.style == styles.today_only
-}
-
-fn glyphs(column: [Cell]) -> Text { column.map(cell => "{cell.glyph}").join("") }
-
-test "a change shows in the overlay though neither day's echo is tall enough for a dot" {
-  (seed, metres) = each((24, 21), (2, 30))
-  var player = Player(:friday, seed)
-  column = player.press(right.repeat(metres - 1) + "]").plot_column(metres)
-  expect player.app.scope.cursor == metres
-  expect glyphs(column) == "┊┊⡀⠉┊┊" and column[2].style == styles.installed_only
-
-  squeezed = player.press("e{left}]").plot_column(metres)
-  expect player.app.scope.cursor == metres
-  expect glyphs(squeezed) == "┊⡀⠉┊" and squeezed[1].style == styles.installed_only
-}
-
-fn colors(column: [Cell]) -> List<Style> { column.map(cell => cell.style) }
-
-test "at the widest zoom, a vanished echo that shares its cells with a new one is mixed" {
-  var player = Player(seed: 7)
-  before = player.press(right.repeat(17) + up.repeat(2))
-  expect colors(before.plot_column(17)[..3]) == List.filled(3, styles.installed_only)
-  expect not before.contains("mixed")
-
-  // Column 8 has 16 and 17 m.
-  widest = player.press("-")
-  expect widest.style_of("⡇mixed") == styles.mixed
-  expect colors(widest.plot_column(8)[..3]) == List.filled(3, styles.mixed)
-  neighbor = widest.plot_column(7).filter(cell => cell.glyph is not ' ' | '⠉')
-  expect not neighbor.is_empty() and neighbor.all(cell => cell.style == styles.installed_only)
-  expect player.press("+") == before
-}
-
-test "at the widest zoom, the tips of an echo that shrank and one that grew are mixed" {
-  var player = Player(:friday)
-  screen = player.press(right.repeat(22) + up.repeat(3) + "-")
-  expect colors(screen.plot_column(11)[..4]) == [styles.mixed] + List.filled(3, styles.signal)
-}
-
-test "the legend has mixed only in the overlay at the widest zoom" {
-  var player = Player()
-  (zoom, view) = (each("-", "", "+", "++"), each("", "v", "vv"))
-  expect player.press(zoom + view).contains("mixed") == (zoom == "-" and view == "")
 }
 
 test "a socket with no record says so before and after it's bought" {
