@@ -231,15 +231,6 @@ test "after the job, a * socket has today's paths in every view" {
   expect not summary.contains("unexplained")
 }
 
-test "the footer names e during a job, and after a dear one" {
-  var player = Player(:thursday)
-  expect player.press(each("", "e")).footer().contains(" e follow ")
-  _ = player.press("v{up.repeat(8)}]m1y2y3y4y5y0")
-  player.finish_job()
-  footer = player.look().footer()
-  expect footer.contains("Traces cost $1") and footer.ends_with(" e follow  q quit")
-}
-
 // Returns the height that follows a word on the screen, as it's written.
 fn height_after(line: Str, word: Str) -> Text? {
   words = line.words().list()

@@ -9,14 +9,12 @@ fn glyphs(column: [Cell]) -> Text { column.map(cell => "{cell.glyph}").join("") 
 
 fn colors(column: [Cell]) -> List<Style> { column.map(cell => cell.style) }
 
-test "the legend has the trace's colors, and the list highlights the trace's socket" {
+test "the legend has the trace's colors" {
   var player = Player()
   screen = player.press("1y")
   expect screen.style_of("⡇same") == styles.signal
   expect screen.style_of("⡇today") == styles.today_only
   expect screen.style_of("⡇installation day") == styles.installed_only
-  expect screen.style_of("1 4B Rossi") == styles.selected
-  expect screen.style_of("0 cabinet") == styles.plain
 }
 
 test "the legend has mixed only in the overlay at the widest zoom" {

@@ -1,7 +1,9 @@
 // These tests read the plan back from its glyphs, and don't use the tables that draw it.
 import ./cells { Cell }
+import ./player { Player }
 import ./puzzle { Day }
 import ./week { Week }
+import /test/keys { tab }
 
 fn drawn(app: App, route: [SpotId] = []) -> List<List<Cell>> {
   var frame = Frame.new((columns, rows))
@@ -180,4 +182,41 @@ test "so is a route through every shape of cable" {
     app = App.new(Week.new(seed, :wednesday))
     expect_true_route(app, List.filled_by(app.job.cables().spots.size, spot => spot))
   }
+}
+
+test "the plan shows every flat" {
+  var player = Player()
+  screen = player.look()
+  for flat in player.app.job.floor().flats {
+    expect screen.contains(flat.number) and screen.contains(flat.resident)
+  }
+}
+
+test "the plan shows the cable and its sockets" {
+  var player = Player()
+  plan = player.look().plan().map(line => line.char_list())
+  for socket in player.app.job.cables().spots_with(:socket) {
+    at = player.app.job.cables().spots[socket].at
+    number = player.app.job.offers().find_where(offer => offer.spot == socket)
+    expect "{plan[at.y][2 * at.x]}" == if number is some(digit) { "{digit}" } else { "o" }
+  }
+}
+
+test "m flags the ruler and the suspects, and Tab points at one" {
+  var player = Player()
+  expect player.look().contains("[0]")
+  screen = player.press("v]m{tab}")
+  expect screen.contains("─M─") and screen.contains("[?]")
+  expect not player.press("a").contains("[?]")
+  expect player.press("d").contains("[?]")
+}
+
+// These distances were counted on the plan in README.md.
+test "the pointer's distance is along the cable, from the socket whose trace is shown" {
+  var player = Player()
+  expect player.look().contains("[ ] is 0 m from 0")
+  expect player.press("waaaass").contains("[ ] is 7 m from 0")
+  expect player.press("2y").contains("[ ] is 11 m from 2")
+  expect player.press("1y").contains("[ ] is 15 m from 1")
+  expect not player.press("s").contains("[ ] is")
 }

@@ -1,3 +1,6 @@
+import ./moves { lose_monday }
+import ./player { Player }
+
 fn next_seed(seed: Int) -> Int {
   var week = Week.new(seed, :friday)
   week.next_day()
@@ -21,4 +24,10 @@ test "no week comes round again until every short seed has been played" {
   }
 
   expect played.size == 100_000
+}
+
+test "n goes on to Tuesday" {
+  var player = Player()
+  expect player.press("n").contains("Monday, seed 1")
+  expect player.press("{lose_monday}n").contains("Tuesday, seed 1")
 }
