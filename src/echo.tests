@@ -94,7 +94,9 @@ test "a trace is the sum of every path through the wiring" (seed: u32, damage: D
   expect_sum_of_paths(seed, damage)
 }
 
-test "so is that of a building with a great many paths" { expect_sum_of_paths(393792394, :shorted) }
+test "a trace is the sum of its paths in a building that has a great many" {
+  expect_sum_of_paths(393792394, :shorted)
+}
 
 test "a fault first shows at twice its distance, up for a break and down for a short" (
   seed: u32,

@@ -76,7 +76,7 @@ test "the end of a Friday's trace has over 99 paths, and a wider window lists mo
   expect whole.starts_with(path.trim_suffix("…")) and whole.ends_with(" m")
 }
 
-test "the plan, the trace, its heights and the advice stay in view" {
+test "following keeps the header, the plot, its ruler, the readout and the advice in view" {
   var player = Player(:friday)
   (before, after) = (player.press("v]m"), player.press("e"))
   expect after.header() == before.header() and after.heading() == before.heading()
@@ -111,7 +111,7 @@ fn heights_after(edit player: Player, keys: Str) -> List<Text> {
   }
 }
 
-test "the five strongest come in order, whatever their sign" {
+test "the five strongest paths come in order, whatever their sign" {
   var player = Player()
   expect heights_after(edit player, "v]e") == ["+32.92", "+32.92", "-16.46", "-16.46", "+8.23"]
   for _ in 0..5 { expect not player.press(",").path().contains("fault") }
@@ -128,7 +128,7 @@ test "moving the cursor, changing trace or view, or finishing the job goes back 
   expect player.press(keys).path().starts_with("Path 1")
 }
 
-test "other keys leave the path that's shown" {
+test "keys that change neither the cursor, the trace nor the view leave the path that's shown" {
   var player = Player()
   third = player.press("v]me..").path()
   keys = each(
@@ -149,7 +149,7 @@ test "other keys leave the path that's shown" {
   expect player.press(keys).path() == third and third.starts_with("Path 3")
 }
 
-test "so does pushing the cursor against the end of the trace" {
+test "pushing the cursor against the end of the trace leaves the path that's shown" {
   var player = Player()
   expect player.press("{right.repeat(127)}e.{right}]").path().starts_with("Path 2")
 }

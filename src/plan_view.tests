@@ -80,7 +80,7 @@ test "the plan shows the real wiring and walls, and no others" (seed: Int, day: 
 }
 
 // Crosses are rare, and seed 15 has the first.
-test "so do plans that have every shape of cable between them" {
+test "the plan shows every shape of cable truly" {
   var seen = Set<Char>()
   for seed in 1..=15 {
     app = App.new(Week.new(seed, :wednesday))
@@ -177,7 +177,7 @@ test "a route is doubled, and hides no symbol, lit spot or pointer" (
   for path in explanation.found.strongest { expect_true_route(app, path.route) }
 }
 
-test "so is a route through every shape of cable" {
+test "a route is doubled through every shape of cable" {
   for seed in 1..=15 {
     app = App.new(Week.new(seed, :wednesday))
     expect_true_route(app, List.filled_by(app.job.cables().spots.size, spot => spot))
