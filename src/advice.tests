@@ -12,6 +12,17 @@ test "a socket with no record doesn't send me to the ?s before there are any" {
   expect player.press("0v]m1").contains("Look at each ?")
 }
 
+test "with a hint's mark removed, the advice is to find the first change" {
+  var player = Player()
+  unmarked = player.press("hym")
+  expect unmarked.marks().is_empty()
+  expect unmarked.advice()
+    == "Find the first echo that differs from installation day, and mark it with m."
+
+  put_back = player.press("h")
+  expect put_back.advice().starts_with("2 walls fit.") and put_back.pay() == 350
+}
+
 // Returns the rest of the advice, if it says that no wall fits.
 fn doubt(screen: Screen) -> Text? {
   "{try screen.advice().strip_prefix("No wall fits your marks. ")}"

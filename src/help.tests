@@ -4,7 +4,7 @@ import ./moves { open_suspect }
 import ./player { Player }
 import ./puzzle { Day }
 import ./screen { number_after }
-import /test/keys { enter }
+import /test/keys { enter, escape }
 
 test "the game starts on the help, which fills the smallest window and is whole there" {
   help = Player.launch().look()
@@ -18,6 +18,15 @@ test "the job's keys do nothing on the help, and Enter brings the job back as it
   before = player.press("v]m")
   expect player.press("?m1") == Player.launch().look()
   expect player.press(enter) == before
+}
+
+test "Escape and ? leave the help too, and q leaves it to ask about quitting" {
+  var player = Player()
+  before = player.press("v]m")
+  for key in [escape, "?"] { expect player.press("?{key}") == before }
+  asking = player.press("?q")
+  expect asking.plan() == before.plan() and asking.advice() == "Quit? The week isn't saved.  y/n"
+  expect player.press("n") == before
 }
 
 test "the help teaches following" {

@@ -96,3 +96,12 @@ test "the options choose the building and the day" {
   Stdin.after(2s, "qy")
   expect main() == 0 and Stdout.out.contains("Tuesday, seed 42")
 }
+
+test "a bad option is refused, with the reason" {
+  (option, value, reason) = each(
+    ("--day", "saturday", "--day has to be one of monday, tuesday, wednesday, thursday, friday"),
+    ("--seed", "x", "--seed has to be an integer"),
+  )
+  Env.arguments = [option, value]
+  expect main() == 2 and Log.lines.any(line => line.contains(reason))
+}

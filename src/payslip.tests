@@ -52,6 +52,13 @@ test "the payslip outlasts more presses of n, and Enter starts the next week" {
   expect monday.contains("Monday, seed 2") and monday.contains("Pay $400")
 }
 
+test "a lost Friday pays nothing, and the week after seed 99999 has seed 0" {
+  var player = Player(:friday, seed: 99_999)
+  expect player.press("s{enter}ya{enter}yn").contains("You earned $0, and 0 of 3 stars.")
+  monday = player.press(enter)
+  expect monday.header().contains("Monday, seed 0 ") and monday.pay() == 400
+}
+
 // Every key that types a character, and the others that the game knows.
 fn all_keys() -> List<Text> {
   others: List<Text> = [up, down, right, left, home, tab, enter, escape]

@@ -1,4 +1,5 @@
 // Works the scope's cursor and knobs with the keys.
+import ./moves { lose_monday }
 import ./player { Player }
 import ./screen { Screen }
 import /test/keys { down, enter, home, left, right, up }
@@ -19,6 +20,20 @@ test "each of the scope's keys has one that undoes it" {
   expect player.press(key).text != before.text
   expect player.press(undo) == before
   expect player.press(home).contains("step 0 = 0 m")
+}
+
+test "the knobs stay as they're set on another trace, and go back for the next job" {
+  var player = Player()
+  socket = player.press("v{up}+1y")
+  expect socket.heading() == "Socket 1: today minus installation day"
+  expect socket.plot_top().starts_with(" +200mV")
+  expect socket.ruler_numbers().starts_with(" metres 0         5         10 ")
+
+  tuesday = player.press("0{lose_monday}n")
+  expect tuesday.header().contains("Tuesday") and tuesday.cursor() == 0
+  expect tuesday.heading().starts_with("Cabinet: both days")
+  expect tuesday.plot_top().starts_with(" +500mV")
+  expect tuesday.ruler_numbers().starts_with(" metres 0         10        20 ")
 }
 
 test "on a tall screen, ] stops at a first change that a short one doesn't show" {

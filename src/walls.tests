@@ -1,5 +1,5 @@
 // Opens walls with the keys, to win or lose a job.
-import ./moves { open_suspect, wrong_wall_on_monday }
+import ./moves { open_suspect, win_monday, wrong_wall_on_monday }
 import ./player { Player }
 import ./styles
 import /test/keys { enter, home, tab, up }
@@ -12,6 +12,28 @@ test "a job can be won with the keys" {
   screen = player.press("y")
   expect screen.contains("You found the short!") and screen.contains("[X]")
   expect screen.contains("★★☆ Traces cost $70. Par is $30.")
+}
+
+test "once a job is won, no wall is opened, and a new trace costs neither pay nor stars" {
+  var player = Player()
+  won = player.press(win_monday)
+  expect won.advice().starts_with("You found the short!")
+  for key in [enter, "y"] { expect player.press(key) == won }
+
+  studied = player.press("2")
+  expect studied.heading().starts_with("Socket 2: ") and not studied.is_asking()
+  expect studied.pay() == 370 and studied.footer().starts_with("★★★")
+}
+
+test "Tab does nothing with no marks, and nothing is opened off the cable" {
+  var player = Player()
+  expect player.look() == player.press(tab)
+  expect player.press("d{enter}").advice()
+    == "The fault is in plain cable, and not at a socket or a junction. Point at some."
+
+  screen = player.press("y")
+  expect player.app.job.wrong_walls.is_empty() and screen.pay() == 400
+  expect screen.advice().starts_with("Find the first echo")
 }
 
 test "two wrong walls lose the job, and show where the fault was" {
