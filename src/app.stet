@@ -4,7 +4,7 @@ import ./follow { Explanation, Subject }
 import ./job { Job, Refusal }
 import ./paths { EchoPath }
 import ./puzzle { TestPoint }
-import ./scope { Metres, Scope }
+import ./scope { Metres, Reach, Scope }
 import ./week { Week }
 import ./wiring { SpotId }
 
@@ -179,7 +179,7 @@ pub fn App.confirm(edit self) {
   }
 }
 
-pub fn App.jump_to_echo(edit self, direction: Int, reach: Size) {
+pub fn App.jump_to_echo(edit self, direction: Int, reach: Reach) {
   @scope.jump_to_echo(@reading(), direction, reach)
 }
 

@@ -75,30 +75,33 @@ fn Scope.heights(self, point: TestPoint, step: Size) -> (Int, Int) {
   }
 }
 
-// Returns how many dots tall an echo is, on a plot that reaches `reach` dots each way. One that's
-// too tall is cut off at the edge.
-fn Scope.dots(self, height: Int, reach: Size) -> Int {
+// How many dots a plot reaches above and below its line. Following takes rows from the plot, which
+// is then `drawn` shorter. It's always the `full` reach that decides which echoes show.
+pub data Reach { drawn: Size, full: Size } where drawn <= full
+
+// Returns how many dots tall an echo is. One that's too tall is cut off at the plot's edge.
+fn Scope.dots(self, height: Int, dots_to_edge: Size) -> Int {
   // It shows if it's at least half a dot tall.
-  claim (result != 0) == (2 * height.abs() * reach >= @full_scale_millivolts() * 1_000_000)
+  claim (result != 0) == (2 * height.abs() * dots_to_edge >= @full_scale_millivolts() * 1_000_000)
 
   full_scale = @full_scale_millivolts() * 1_000_000
-  min((height.abs() * reach + full_scale / 2) / full_scale, reach) * height.sign()
+  min((height.abs() * dots_to_edge + full_scale / 2) / full_scale, dots_to_edge) * height.sign()
 }
 
-// On a plot that's been squeezed from `full_reach`, an echo that had any dots keeps at least one.
-fn Scope.squeezed_dots(self, height: Int, reach: Size, full_reach: Size) -> Int {
-  dots = @dots(height, reach)
-  if dots == 0 { @dots(height, full_reach).sign() } else { dots }
+// An echo that has any dots at the full reach keeps at least one.
+fn Scope.bar(self, height: Int, reach: Reach) -> Int {
+  dots = @dots(height, reach.drawn)
+  if dots == 0 { @dots(height, reach.full).sign() } else { dots }
 }
 
 // Returns `heights` in dots. Cutting off or rounding can make two heights look equal, so if their
 // difference would show at this gain, the smaller one loses a dot. If neither has one to lose, the
 // taller gains one, and a tie goes to the one in front.
-pub fn Scope.bars(self, point: TestPoint, step: Size, reach: Size, full_reach: Size) -> (Int, Int) {
+pub fn Scope.bars(self, point: TestPoint, step: Size, reach: Reach) -> (Int, Int) {
   (front_height, back_height) = @heights(point, step)
-  front = @squeezed_dots(front_height, reach, full_reach)
-  back = @squeezed_dots(back_height, reach, full_reach)
-  if front != back or @dots(front_height - back_height, full_reach) == 0 { return (front, back) }
+  front = @bar(front_height, reach)
+  back = @bar(back_height, reach)
+  if front != back or @dots(front_height - back_height, reach.full) == 0 { return (front, back) }
   longer = max(front.abs(), 1)
   (front_dots, back_dots) = if front_height.abs() >= back_height.abs() {
     (longer, longer - 1)
@@ -110,29 +113,22 @@ pub fn Scope.bars(self, point: TestPoint, step: Size, reach: Size, full_reach: S
 }
 
 // Wherever the difference has a bar, the two days' bars in the overlay differ.
-pub proof fn overlay_shows_every_change(
-  scope: Scope,
-  point: TestPoint,
-  step: Size,
-  reach: Size,
-  full_reach: Size,
-) {
-  require point.installed is not none and reach <= full_reach
+pub proof fn overlay_shows_every_change(scope: Scope, point: TestPoint, step: Size, reach: Reach) {
+  require point.installed is not none
 
   spec overlay = Scope { ..scope, mode: :overlay }
   spec difference = Scope { ..scope, mode: :difference }
-  claim if difference.bars(point, step, reach, full_reach) returns change
-      and overlay.bars(point, step, reach, full_reach) returns days {
+  claim if difference.bars(point, step, reach) returns change
+      and overlay.bars(point, step, reach) returns days {
     change == (0, 0) or days.0 != days.1
   }
 }
 
-// Moves to the nearest echo on one side that can be seen at this gain, on a plot that reaches
-// `reach` dots each way. `direction` is 1 or -1.
-pub fn Scope.jump_to_echo(edit self, point: TestPoint, direction: Int, reach: Size) {
+// Moves to the nearest echo on one side that's drawn at this gain. `direction` is 1 or -1.
+pub fn Scope.jump_to_echo(edit self, point: TestPoint, direction: Int, reach: Reach) {
   var metres = @cursor + direction
   while 0 <= metres <= last_metre {
-    if @bars(point, 2 * metres, reach, reach) != (0, 0) { return @move_cursor_to(metres) }
+    if @bars(point, 2 * metres, reach) != (0, 0) { return @move_cursor_to(metres) }
     metres += direction
   }
 }

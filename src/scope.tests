@@ -7,9 +7,12 @@ fn sample_point() -> TestPoint {
   TestPoint { spot: 0, price: 0, distances: [], today, installed }
 }
 
+// On a screen of 80 by 24, a dot is a fifteenth of the full scale.
+const reach = Reach { drawn: 15, full: 15 }
+
 fn stops(take scope: Scope) -> List<Int> {
   List.filled_by(3, _ => {
-    scope.jump_to_echo(sample_point(), 1, 15)
+    scope.jump_to_echo(sample_point(), 1, reach)
     scope.cursor
   })
 }
@@ -20,7 +23,7 @@ test "the cursor jumps only to echoes that show in this mode and at this gain" {
   expect stops(Scope { mode: :difference, gain: 9 }) == [3, 5, 9]
 
   var scope = Scope { cursor: 9 }
-  scope.jump_to_echo(sample_point(), -1, 15)
+  scope.jump_to_echo(sample_point(), -1, reach)
   expect scope.cursor == 3
 }
 
@@ -28,9 +31,9 @@ test "the faintest fair clue fills half the plot at full gain" {
   expect Scope { gain: 9 }.dots(puzzle.faintest_clue, 16) == 8
 }
 
-test "an echo keeps its direction, and stays on the plot" (gain: Gain, height: i32, reach: u8) {
-  dots = Scope { gain }.dots(height, reach)
-  expect dots.abs() <= reach and dots * height >= 0
+test "an echo keeps its direction, and stays on the plot" (gain: Gain, height: i32, edge: u8) {
+  dots = Scope { gain }.dots(height, edge)
+  expect dots.abs() <= edge and dots * height >= 0
 }
 
 test "a vanished echo is a downward difference, and no record means no difference" {
@@ -64,10 +67,9 @@ test "each click of gain magnifies, and the modes come round again" {
   }
 }
 
-// On a screen of 80 by 24, a dot is a fifteenth of the full scale.
 test "the cursor stops at an echo that rounds to one dot, and passes a smaller one" {
   var point = sample_point(), scope = Scope {}
   (point.today[2], point.today[4]) = (16_000_000, 17_000_000)
-  scope.jump_to_echo(point, 1, 15)
+  scope.jump_to_echo(point, 1, reach)
   expect scope.cursor == 2
 }

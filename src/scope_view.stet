@@ -1,7 +1,7 @@
 // Draws a trace in braille, which has two dots across and four down in each cell.
 import extra/tui { Frame, Style }
 import ./puzzle { TestPoint }
-import ./scope { Scope, last_metre }
+import ./scope { Reach, Scope, last_metre }
 import ./styles
 
 // The columns that label the heights.
@@ -33,22 +33,26 @@ fn Window.column_of(self, metres: Int) -> Int? {
   if 0 <= column < @columns { gutter + column } else { none }
 }
 
-// Returns how many dots the plot reaches each way, in a frame with this many rows.
-pub fn reach(rows: Size) -> Size { max(2 * (rows - ruler_rows) - 1, 0) }
+// Returns the plot's reach in a frame of `rows`, which has `full_rows` when following is off.
+pub fn reach_in(rows: Size, full_rows: Size) -> Reach {
+  Reach { drawn: dots_to_edge(rows), full: dots_to_edge(full_rows) }
+}
+
+// Half of the plot's dots are on each side, but the line takes one from the lower half.
+fn dots_to_edge(rows: Size) -> Size { max(2 * (rows - ruler_rows) - 1, 0) }
 
 // A symbol on the ruler.
 pub data Flag { metres: Int, symbol: Text }
 
-// A frame that has lent some of its rows to other things still shows the same echoes.
-pub fn draw(edit frame: Frame, scope: Scope, point: TestPoint, flags: [Flag], lent_rows: Size = 0) {
+// `reach` is what `reach_in` gives for this frame's rows.
+pub fn draw(edit frame: Frame, scope: Scope, point: TestPoint, flags: [Flag], reach: Reach) {
   if frame.columns <= gutter or frame.rows <= ruler_rows { return }
   window = Window(scope, frame.columns - gutter, frame.rows - ruler_rows)
   cursor = window.column_of(scope.cursor) else panic("the window follows the cursor")
   for row in 0..window.rows { frame.put(cursor, row, "┊", styles.cursor) }
-  full_reach = reach(frame.rows + lent_rows)
   for column in 0..window.columns {
     for row in 0..window.rows {
-      draw_cell(edit frame, window, scope, point, column, row, full_reach)
+      draw_cell(edit frame, window, scope, point, column, row, reach)
     }
   }
 
@@ -77,13 +81,13 @@ fn draw_cell(
   point: TestPoint,
   column: Int,
   row: Int,
-  full_reach: Size,
+  reach: Reach,
 ) {
   baseline = 2 * window.rows
   var dots = 0, has_today = false, has_installed = false
   for side in 0..2 {
     step = (2 * (window.scrolled + column) + side) * 2 / window.dots_per_metre
-    (front_bar, back_bar) = scope.bars(point, step, reach(frame.rows), full_reach)
+    (front_bar, back_bar) = scope.bars(point, step, reach)
     front = bar_bits(side, baseline - 4 * row, front_bar)
     back = bar_bits(side, baseline - 4 * row, back_bar)
     dots |= front | back

@@ -11,25 +11,27 @@ fn sample_point() -> TestPoint {
   TestPoint { spot: 0, price: 0, distances: [], today, installed }
 }
 
-fn drawn(knobs: Scope, size: (Int, Int)) -> Frame {
+// Draws with following off.
+fn drawn(knobs: Scope, point: TestPoint, size: (Int, Int), flags: [Flag] = []) -> Frame {
   var frame = Frame.new(size)
-  draw(edit frame, knobs, sample_point(), [])
+  draw(edit frame, knobs, point, flags, reach_in(frame.rows, frame.rows))
   frame
 }
 
 test "echoes stand over their distances, upward or downward" {
-  expect drawn(Scope.new(), (21, 6)).text().lines().map(line => line.trim_end()) == [
-    " +500mV ┊ ⡆",
-    "        ┊ ⡇     ⡆",
-    "      0 ⠉⠉⠉⠉⠉⡏⠉⠉⠉⠉⠉⠉⠉",
-    " -500mV ┊    ⠃",
-    "        ▲─────────┬──",
-    " metres 0         10",
-  ]
+  expect drawn(Scope.new(), sample_point(), (21, 6)).text().lines().map(line => line.trim_end())
+    == [
+      " +500mV ┊ ⡆",
+      "        ┊ ⡇     ⡆",
+      "      0 ⠉⠉⠉⠉⠉⡏⠉⠉⠉⠉⠉⠉⠉",
+      " -500mV ┊    ⠃",
+      "        ▲─────────┬──",
+      " metres 0         10",
+    ]
 }
 
 test "the overlay colors an echo by the day that has it" {
-  runs = drawn(Scope.new(), (21, 6)).runs()
+  runs = drawn(Scope.new(), sample_point(), (21, 6)).runs()
   expect runs[1].first_where(run => run.text.contains("⡇"))?.style == styles.signal
   expect runs[1].first_where(run => run.text.contains("⡆"))?.style == styles.installed_only
   expect runs[3].first_where(run => run.text.contains("⠃"))?.style == styles.today_only
@@ -39,7 +41,7 @@ test "the cursor is in sight at any size and zoom" (columns: u8, rows: u8, metre
   var knobs = Scope.new()
   knobs.move_cursor_to(metres)
   knobs.turn_zoom(each(-1..=2))
-  expect drawn(knobs, (Int(columns), rows % 20)).text().contains("▲")
+  expect drawn(knobs, sample_point(), (Int(columns), rows % 20)).text().contains("▲")
     == (columns > 8 and rows % 20 > 2)
 }
 
@@ -55,11 +57,11 @@ test "the readout gives the time, the distance and the heights" {
 test "a plot one column wide follows the cursor" {
   var knobs = Scope.new()
   knobs.move_cursor_to(1)
-  expect drawn(knobs, (9, 3)).text().contains("▲")
+  expect drawn(knobs, sample_point(), (9, 3)).text().contains("▲")
 }
 
 test "on a wide screen, the ruler ends where the trace does" {
-  expect drawn(Scope.new(), (200, 6)).text().lines()[4].trim().char_count() == 128
+  expect drawn(Scope.new(), sample_point(), (200, 6)).text().lines()[4].trim().char_count() == 128
 }
 
 // `zoom` is the number of clicks from where the knob starts.
@@ -87,8 +89,7 @@ fn columns_where(row: [Cell], matches: fn(Char) -> Bool) -> List<Int> {
 fn is_braille(glyph: Char) -> Bool { glyph is '⠁'..='⣿' }
 
 test "a scrolled trace keeps its echoes and flags over their distances" {
-  var frame = Frame.new((29, 6))
-  draw(edit frame, knobs_at(65, 0), lone_echo(70, 1), [Flag { metres: 58, symbol: "M" }])
+  frame = drawn(knobs_at(65, 0), lone_echo(70, 1), (29, 6), [Flag { metres: 58, symbol: "M" }])
   expect frame.text().lines().map(line => line.trim_end()) == [
     " +500mV           ┊    ⡆",
     "                  ┊    ⡇",
@@ -102,9 +103,7 @@ test "a scrolled trace keeps its echoes and flags over their distances" {
 test "at every distance and zoom, an echo stands over the cursor that measures it" {
   (zoom, sign) = (each(-1..=2), each(1, -1))
   for metres in 0..=127 {
-    var frame = Frame.new((40, 6))
-    draw(edit frame, knobs_at(metres, zoom), lone_echo(metres, sign), [])
-    rows = cells.of(frame)
+    rows = cells.of(drawn(knobs_at(metres, zoom), lone_echo(metres, sign), (40, 6)))
     cursor = columns_where(rows[4], glyph => glyph == '▲')[0]
     (tip, far_side) = if sign > 0 { (0, 3) } else { (3, 0) }
 
@@ -118,7 +117,7 @@ test "at every distance and zoom, an echo stands over the cursor that measures i
 test "at every distance and zoom, the ruler's numbers agree with the cursor" {
   (zoom, columns_in_ten_metres) = each((-1, 5), (0, 10), (1, 20), (2, 40))
   for metres in 0..=127 {
-    rows = cells.of(drawn(knobs_at(metres, zoom), (60, 3)))
+    rows = cells.of(drawn(knobs_at(metres, zoom), sample_point(), (60, 3)))
     cursor = columns_where(rows[1], glyph => glyph == '▲')[0]
     digits = columns_where(rows[2], glyph => glyph.is_digit())
     starts = digits.filter(column => not digits.has(column - 1))
@@ -137,12 +136,14 @@ test "the readout's change is today less installation day, rounded to a hundredt
     == "step 16 = 8 m   today +100.01   installed +222.22   change -122.22 mV"
 }
 
+// Tries a frame of this many rows with following off, and with it on.
+fn each_reach(rows: Size) -> Reach { reach_in(rows, full_rows: rows + each(0, 2)) }
+
 // Returns the colors of the cells that show more than a silent trace would.
-fn echo_styles(knobs: Scope, point: TestPoint, rows: Int, lent_rows: Size) -> List<Style> {
-  var frame = Frame.new((20, rows)), silence = Frame.new((20, rows))
-  draw(edit frame, knobs, point, [], lent_rows)
-  draw(edit silence, knobs, echo_at(0, 0, 0), [])
-  silent_cells = cells.of(silence)
+fn echo_styles(knobs: Scope, point: TestPoint, rows: Int, reach: Reach) -> List<Style> {
+  var frame = Frame.new((20, rows))
+  draw(edit frame, knobs, point, [], reach)
+  silent_cells = cells.of(drawn(knobs, echo_at(0, 0, 0), (20, rows)))
   var found = List<Style>()
   for row, line in cells.of(frame) {
     for column, cell in line {
@@ -155,7 +156,8 @@ fn echo_styles(knobs: Scope, point: TestPoint, rows: Int, lent_rows: Size) -> Li
 
 test "the overlay calls an echo the same only if the difference shows nothing there" (seed: u32) {
   var rng = random.new(seed)
-  (metres, rows, lent_rows) = (rng.between(0, 127), rng.between(3, 40), each(0, 2))
+  (metres, rows) = (rng.between(0, 127), rng.between(3, 40))
+  reach = each_reach(rows)
   installed = rng.between(-500_000_000, 500_000_000) >> rng.below(10)
   today = installed + (rng.between(-500_000_000, 500_000_000) >> rng.below(10))
   (point, unchanged) = (echo_at(metres, today, installed), echo_at(metres, today, today))
@@ -166,8 +168,8 @@ test "the overlay calls an echo the same only if the difference shows nothing th
   for _ in 0..10 {
     var difference = copy overlay
     difference.next_mode()
-    colors = echo_styles(overlay, point, rows, lent_rows)
-    if not echo_styles(difference, point, rows, lent_rows).is_empty() {
+    colors = echo_styles(overlay, point, rows, reach)
+    if not echo_styles(difference, point, rows, reach).is_empty() {
       expect colors.any(color => color != styles.signal)
     }
 
@@ -175,7 +177,7 @@ test "the overlay calls an echo the same only if the difference shows nothing th
       expect colors.all(color => color == styles.signal or color == taller)
     }
 
-    expect echo_styles(overlay, unchanged, rows, lent_rows).all(color => color == styles.signal)
+    expect echo_styles(overlay, unchanged, rows, reach).all(color => color == styles.signal)
     overlay.turn_gain(1)
   }
 }
@@ -187,26 +189,25 @@ test "the smallest change that the difference draws is in the overlay too, and ]
 ) {
   var overlay = knobs_at(0, each(-1..=2))
   overlay.turn_gain(Int(gain) % 10 - 1)
-  (frame_rows, lent_rows) = (6 + Int(rows) % 30, each(0, 2))
-  full_reach = reach(frame_rows + lent_rows)
-  tenth = overlay.full_scale_millivolts() * 100_000 / full_reach
+  frame_rows = 6 + Int(rows) % 30
+  reach = each_reach(frame_rows)
+  tenth = overlay.full_scale_millivolts() * 100_000 / reach.full
   for today in [-4, -3, -1, 0, 1, 3, 4] {
     for installed in [-4, -3, -1, 0, 1, 3, 4] {
       point = echo_at(2, today * tenth, installed * tenth)
       var difference = copy overlay, jumped = copy overlay
       difference.next_mode()
-      is_drawn = not echo_styles(difference, point, frame_rows, lent_rows).is_empty()
+      is_drawn = not echo_styles(difference, point, frame_rows, reach).is_empty()
       taller = if today.abs() >= installed.abs() { today } else { installed }
       color = if taller == today { styles.today_only } else { styles.installed_only }
-      expect echo_styles(overlay, point, frame_rows, lent_rows)
-        == if is_drawn { [color] } else { [] }
+      expect echo_styles(overlay, point, frame_rows, reach) == if is_drawn { [color] } else { [] }
 
       var frame = Frame.new((20, frame_rows)), one_dot = Frame.new((20, frame_rows))
-      draw(edit frame, overlay, point, [], lent_rows)
-      draw(edit one_dot, overlay, echo_at(2, taller.sign() * 6 * tenth, 0), [], lent_rows)
+      draw(edit frame, overlay, point, [], reach)
+      draw(edit one_dot, overlay, echo_at(2, taller.sign() * 6 * tenth, 0), [], reach)
       expect (frame.text() == one_dot.text()) == (is_drawn or taller == 0)
 
-      jumped.jump_to_echo(point, 1, full_reach)
+      jumped.jump_to_echo(point, 1, reach)
       expect jumped.cursor == if is_drawn { 2 } else { 0 }
     }
   }
@@ -228,11 +229,12 @@ fn crowded_point(edit rng: random.Rng) -> TestPoint {
 test "a cell that two metres share has a day's color only if neither has the other's" (seed: u32) {
   var rng = random.new(seed)
   point = crowded_point(edit rng)
-  (rows, lent_rows, gain) = (rng.between(3, 40), each(0, 2), rng.between(-1, 8))
+  (rows, gain) = (rng.between(3, 40), rng.between(-1, 8))
+  reach = each_reach(rows)
   [together, apart] = [-1, 0].map(zoom => {
     var knobs = knobs_at(0, zoom), frame = Frame.new((8 + 128, rows))
     knobs.turn_gain(gain)
-    draw(edit frame, knobs, point, [], lent_rows)
+    draw(edit frame, knobs, point, [], reach)
     cells.of(frame)
   }) else panic("there are two zooms")
 

@@ -9,6 +9,7 @@ import ./job { Job }
 import ./pages
 import ./plan_view
 import ./puzzle
+import ./scope { Reach }
 import ./scope_view { Flag }
 import ./styles
 
@@ -37,7 +38,7 @@ fn window(edit app: App, columns: Size, rows: Size) {
 
   if is_too_small(columns, rows) { return size_notice(columns, rows) }
   match app.page {
-    :workbench => workbench(edit app)
+    :workbench => workbench(edit app, rows)
     :help => {
       ui.column(padding: (1, 0), () => pages.help())
       if ui.is_pressed(:enter) or ui.is_pressed(:escape) or is_typed('?') { app.close_help() }
@@ -64,15 +65,16 @@ fn size_notice(columns: Size, rows: Size) {
   ui.intercept_keys(event => event is not :key(:char('c'), :ctrl))
 }
 
-fn workbench(edit app: App) {
+fn workbench(edit app: App, rows: Size) {
   explanation = app.explanation()
+  reach = plot_reach(app, rows)
   header(app)
   ui.row(height: :fixed(plan_view.rows), gap: 1, () => {
     plan(app, explanation)
     ui.column(width: :fill, () => test_point_list(app))
   })
 
-  reach = oscilloscope(app)
+  oscilloscope(app, reach)
   if explanation is some(echo) { follow_view.show(app, echo) }
   ui.label(
     advice.line(app),
@@ -93,6 +95,16 @@ fn workbench(edit app: App) {
   if is_typed('q') { app.ask_to_quit() }
 }
 
+// The header, the plan, the scope's heading and readout, the advice and the footer.
+const fixed_rows = 1 + plan_view.rows + 2 + 1 + 1
+
+// The plot and its ruler get the rows that the rest of the workbench leaves.
+fn plot_reach(app: App, window_rows: Size) -> Reach {
+  full_rows = window_rows - fixed_rows
+  rows = if app.scope.is_following { full_rows - follow_view.rows } else { full_rows }
+  scope_view.reach_in(rows, full_rows)
+}
+
 fn is_typed(letter: Char) -> Bool { ui.is_pressed(:char(letter)) }
 
 fn question_keys(edit app: App) {
@@ -106,7 +118,7 @@ fn question_keys(edit app: App) {
   if is_typed('n') or ui.is_pressed(:escape) { app.decline() }
 }
 
-fn scope_keys(edit app: App, reach: Size) {
+fn scope_keys(edit app: App, reach: Reach) {
   if ui.is_pressed(:left) { app.scope.move_cursor_to(app.scope.cursor - 1) }
   if ui.is_pressed(:right) { app.scope.move_cursor_to(app.scope.cursor + 1) }
   if ui.is_pressed(:home) { app.scope.move_cursor_to(0) }
@@ -183,9 +195,7 @@ fn test_point_list(app: App) {
   }
 }
 
-// Returns how many dots its plot reaches each way with following off, which depends on the
-// terminal's height.
-fn oscilloscope(app: App) -> Size {
+fn oscilloscope(app: App, reach: Reach) {
   point = app.reading()
   mode = app.scope.mode_for(point)
   source = if app.selected == 0 { "Cabinet" } else { "Socket {app.selected}" }
@@ -206,15 +216,8 @@ fn oscilloscope(app: App) -> Size {
     flags.push(Flag { metres: point.distances[fault.spot], symbol: "X" })
   }
 
-  lent_rows: Size = if app.scope.is_following { follow_view.rows } else { 0 }
-  var reach: Size = 0
-  ui.with_size((_, rows) => {
-    reach = scope_view.reach(rows + lent_rows)
-    ui.canvas((edit frame) => scope_view.draw(edit frame, app.scope, point, flags, lent_rows))
-  })
-
+  ui.canvas((edit frame) => scope_view.draw(edit frame, app.scope, point, flags, reach))
   ui.label(scope_view.readout(app.scope, point), style: styles.cursor)
-  reach
 }
 
 const footer_keys: List<(Text, Text)> = [

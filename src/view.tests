@@ -77,3 +77,13 @@ test "a screen of any size can be drawn" (columns: u8, rows: u8) {
   var player = Player.resume(Player().app, columns, rows)
   _ = player.press(each("v]m", "?"))
 }
+
+// The reach is worked out from the window's rows, so it has to keep step with the layout. The echo
+// at 1 m is -333.33 mV, which is two thirds of the way to the bottom.
+test "an echo is drawn to the scale of the rows that the plot really has" {
+  screen = Player(rows: each(22..=30)).press(each("", "e"))
+  column = screen.plot_column(1).map(cell => cell.glyph)
+  dots = column.filter(glyph => glyph != ' ').sum(glyph => u8(Int(glyph) - 0x2800).count_ones())
+  (dots_below_the_line, dots_in_the_line) = (2 * column.size - 1, 2)
+  expect F64(dots - dots_in_the_line) == (F64(dots_below_the_line) * 2.0 / 3.0).round()
+}
