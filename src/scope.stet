@@ -31,6 +31,7 @@ pub fn Scope.new() -> Scope { Scope {} }
 
 pub fn Scope.full_scale_millivolts(self) -> Int { full_scales[@gain] }
 pub fn Scope.dots_per_metre(self) -> Int { 1 << @zoom }
+pub fn Scope.is_at_widest_zoom(self) -> Bool { @zoom == 0 }
 
 // Each knob stops at its ends.
 pub fn Scope.move_cursor_to(edit self, metres: Int) {

@@ -1,5 +1,5 @@
 // Draws a trace in braille, which has two dots across and four down in each cell.
-import extra/tui { Frame, Style }
+import extra/tui { Frame, Run, Style }
 import ./puzzle { TestPoint }
 import ./scope { Reach, Scope, last_metre }
 import ./styles
@@ -107,6 +107,18 @@ table cell_style(has_today: Bool, has_installed: Bool) -> Style {
   true  | false => styles.today_only
   false | true  => styles.installed_only
   true  | true  => styles.mixed
+}
+
+// Says what the overlay's colors mean. A cell can be mixed only if two metres share it.
+pub fn legend(scope: Scope) -> List<Run> {
+  var runs: List<Run> = [
+    Run { text: "   ⡇same", style: styles.signal },
+    Run { text: "  ⡇today", style: styles.today_only },
+    Run { text: "  ⡇installation day", style: styles.installed_only },
+  ]
+
+  if scope.is_at_widest_zoom() { runs.push(Run { text: "  ⡇mixed", style: styles.mixed }) }
+  runs
 }
 
 // Returns the dots that a bar from the baseline covers on one side of a cell, whose top dot is

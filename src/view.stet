@@ -89,6 +89,9 @@ fn workbench(edit app: App, rows: Size) {
 
   if app.question is not none { return question_keys(edit app) }
   scope_keys(edit app, reach)
+  following_keys(edit app)
+  mark_keys(edit app)
+  test_point_keys(edit app)
   plan_keys(edit app)
   if is_typed('n') { app.move_on() }
   if is_typed('?') { app.open_help() }
@@ -129,11 +132,20 @@ fn scope_keys(edit app: App, reach: Reach) {
   if is_typed('+') or is_typed('=') { app.scope.turn_zoom(1) }
   if is_typed('-') { app.scope.turn_zoom(-1) }
   if is_typed('v') { app.scope.next_mode() }
+}
+
+fn following_keys(edit app: App) {
   if is_typed('e') { app.scope.toggle_following() }
   if is_typed(',') { app.step_through_paths(-1) }
   if is_typed('.') { app.step_through_paths(1) }
+}
+
+fn mark_keys(edit app: App) {
   if is_typed('m') { app.toggle_mark() }
   if is_typed('h') { app.ask_for_hint() }
+}
+
+fn test_point_keys(edit app: App) {
   for number, digit in "0123456789".char_list() {
     if is_typed(digit) { app.choose_test_point(number) }
   }
@@ -197,27 +209,29 @@ fn test_point_list(app: App) {
 
 fn oscilloscope(app: App, reach: Reach) {
   point = app.reading()
-  mode = app.scope.mode_for(point)
+  ui.styled_text(scope_heading(app), wraps: false)
+  ui.canvas((edit frame) => scope_view.draw(edit frame, app.scope, point, ruler_flags(app), reach))
+  ui.label(scope_view.readout(app.scope, point), style: styles.cursor)
+}
+
+fn scope_heading(app: App) -> List<Run> {
+  mode = app.scope.mode_for(app.reading())
   source = if app.selected == 0 { "Cabinet" } else { "Socket {app.selected}" }
   var heading: List<Run> = [Run { text: "{source}: {mode.title}", style: styles.title }]
-  if mode is :overlay {
-    heading.push(Run { text: "   ⡇same", style: styles.signal })
-    heading.push(Run { text: "  ⡇today", style: styles.today_only })
-    heading.push(Run { text: "  ⡇installation day", style: styles.installed_only })
-    if app.scope.dots_per_metre() == 1 {
-      heading.push(Run { text: "  ⡇mixed", style: styles.mixed })
-    }
-  }
+  if mode is :overlay { heading.append(scope_view.legend(app.scope)) }
+  heading
+}
 
-  ui.styled_text(heading, wraps: false)
-  var flags = app.suspects().map(spot => Flag { metres: point.distances[spot], symbol: "?" })
+// Where flags share a column, the later one is seen.
+fn ruler_flags(app: App) -> List<Flag> {
+  distances = app.reading().distances
+  var flags = app.suspects().map(spot => Flag { metres: distances[spot], symbol: "?" })
   if app.marks.get(app.selected) is some(metres) { flags.push(Flag { metres, symbol: "M" }) }
   if app.job.revealed_fault() is some(fault) {
-    flags.push(Flag { metres: point.distances[fault.spot], symbol: "X" })
+    flags.push(Flag { metres: distances[fault.spot], symbol: "X" })
   }
 
-  ui.canvas((edit frame) => scope_view.draw(edit frame, app.scope, point, flags, reach))
-  ui.label(scope_view.readout(app.scope, point), style: styles.cursor)
+  flags
 }
 
 const footer_keys: List<(Text, Text)> = [
