@@ -2,12 +2,12 @@
 // columns. It goes only by what the player can see, so it doesn't know whether a mark is right.
 import ./app { App, Notice, Question }
 import ./echo { Fault }
-import ./job
+import ./job { Refusal }
 
 pub fn line(app: App) -> Text {
-  if app.question is some(question) { return "{wording(app, question)}  y/n" }
+  if app.question is some(question) { return "{question_wording(app, question)}  y/n" }
   if app.job.revealed_fault() is some(fault) { return verdict(app, fault) }
-  if app.notice is some(notice) { explanation(notice) } else { suggestion(app) }
+  if app.notice is some(notice) { notice_wording(notice) } else { suggestion(app) }
 }
 
 const causes_of_breaks: List<Text> = [
@@ -35,21 +35,28 @@ fn verdict(app: App, fault: Fault) -> Text {
   "You found the {name}! {causes[fault.spot % causes.size]}. The floor is back online."
 }
 
-fn explanation(notice: Notice) -> Text {
+fn notice_wording(notice: Notice) -> Text {
   match notice {
     :wrong_wall =>
       "The cable here is sound. Plastering costs ${job.plastering}, and you have one more try."
-    :no_record => "This socket has no record, and so no hint."
-    :hint_too_dear =>
-      "No more hints: with every trace and one wrong wall, another would leave no pay."
-    :refused(:not_plain_cable) =>
-      "The fault is in plain cable, and not at a socket or a junction. Point at some."
-    :refused(:already_open) => "You've opened this wall already."
-    :refused(:job_is_over) => "The job is over."
+    :refused(refusal) => refusal_wording(refusal)
   }
 }
 
-fn wording(app: App, question: Question) -> Text {
+fn refusal_wording(refusal: Refusal) -> Text {
+  match refusal {
+    :not_plain_cable =>
+      "The fault is in plain cable, and not at a socket or a junction. Point at some."
+    :already_open => "You've opened this wall already."
+    :no_record => "This socket has no record, and so no hint."
+    :hint_too_dear =>
+      "No more hints: with every trace and one wrong wall, another would leave no pay."
+    :already_hinted => panic("a hint that's been bought is put back, with no notice")
+    :job_is_over => panic("a finished job shows its verdict, and no notice")
+  }
+}
+
+fn question_wording(app: App, question: Question) -> Text {
   match question {
     :buy(number) => {
       offer = app.job.offers()[number]

@@ -12,7 +12,7 @@ import ./wiring { SpotId }
 pub type Question = buy(Size) | hint | open(SpotId) | quit
 
 // What came of the last key, if it needs saying.
-pub type Notice = refused(Refusal) | wrong_wall | no_record | hint_too_dear
+pub type Notice = refused(Refusal) | wrong_wall
 
 pub type Page = workbench | help | payslip
 
@@ -99,10 +99,8 @@ pub fn App.ask_for_hint(edit self) {
 
   match @job.refusal_to_hint(@selected) {
     none => @question = :hint
-    some(:already_bought) => @mark_hint()
-    some(:no_record) => @notice = :no_record
-    some(:too_dear) => @notice = :hint_too_dear
-    some(:job_is_over) => {}
+    some(:already_hinted) => @mark_hint()
+    some(refusal) => @notice = :refused(refusal)
   }
 }
 
@@ -125,10 +123,9 @@ pub fn App.ask_to_open(edit self) {
     return
   }
 
-  if @job.refusal_to_open(spot) is some(refusal) {
-    @notice = :refused(refusal)
-  } else {
-    @question = :open(spot)
+  match @job.refusal_to_open(spot) {
+    none => @question = :open(spot)
+    some(refusal) => @notice = :refused(refusal)
   }
 }
 

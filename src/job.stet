@@ -17,6 +17,15 @@ const patience = 2
 
 pub type Status = searching | fixed | dismissed
 
+// Why a wall can't be opened, or a hint can't be bought.
+pub type Refusal =
+  | job_is_over
+  | not_plain_cable
+  | already_open
+  | already_hinted
+  | no_record
+  | hint_too_dear
+
 // What the player knows about a test point before buying its trace.
 pub data Offer { spot: SpotId, price: Price, has_record: Bool, is_bought: Bool }
 
@@ -139,8 +148,6 @@ pub fn Job.buy(edit self, number: Size) {
   if not @is_over() and @paid[number] is none { @paid[number] = @puzzle.test_points[number].price }
 }
 
-pub type HintRefusal = job_is_over | already_bought | no_record | too_dear
-
 pub spec fn Job.sells_hint(self, number: Size) -> Bool {
   @status is :searching
     and not @hinted.has(number)
@@ -148,14 +155,14 @@ pub spec fn Job.sells_hint(self, number: Size) -> Bool {
     and 50 * (@hinted.size + 1) + @puzzle.test_points.sum(point => point.price) + 150 < 400
 }
 
-pub fn Job.refusal_to_hint(self, number: Size) -> HintRefusal? {
+pub fn Job.refusal_to_hint(self, number: Size) -> Refusal? {
   proved require @is_on_show(number)
   claim (result is none) == @sells_hint(number)
 
   if @is_over() { return :job_is_over }
-  if @hinted.has(number) { return :already_bought }
+  if @hinted.has(number) { return :already_hinted }
   if @puzzle.test_points[number].installed is none { return :no_record }
-  if @can_afford_hints(@hinted.size + 1) { none } else { :too_dear }
+  if @can_afford_hints(@hinted.size + 1) { none } else { :hint_too_dear }
 }
 
 // Hints have to leave enough for every trace and one mistake, with something to take home.
@@ -200,8 +207,6 @@ pub fn Job.hint(self, number: Size) -> Size? {
   step = echo.first_change(installed, point.today) else panic("the fault shows on every record")
   step / 2
 }
-
-pub type Refusal = job_is_over | not_plain_cable | already_open
 
 pub spec fn Job.may_open(self, spot: SpotId) -> Bool {
   @status is :searching and @puzzle.cables.is_plain_cable(spot) and not @wrong_walls.has(spot)

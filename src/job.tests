@@ -75,7 +75,7 @@ test "a hint stays hidden until it's bought, and costs $50 once" {
   var job = new_job()
   expect job.hint(0) is none
   job.buy_hint(0)
-  expect job.buy_hint(0) fails :already_bought
+  expect job.buy_hint(0) fails :already_hinted
   expect job.hint(0) == 19 and job.earnings() == 350
   job.buy(2)
   expect job.hint(2) is none
@@ -104,7 +104,7 @@ test "a hint that could use up the pay is refused, however much has been spent s
   job.buy_hint(0)
   job.buy_hint(1)
   before = job.earnings()
-  expect job.buy_hint(2) fails :too_dear
+  expect job.buy_hint(2) fails :hint_too_dear
   expect job.earnings() == before and job.hint(2) is none
 }
 
@@ -116,7 +116,7 @@ test "every hint is sold that leaves some pay after every trace and one wrong wa
   for number, offer in job.offers() {
     job.buy(number)
     if offer.has_record {
-      job.buy_hint(number) catch :too_dear { was_refused = true }
+      job.buy_hint(number) catch :hint_too_dear { was_refused = true }
     }
   }
 
