@@ -111,8 +111,8 @@ test "a suggestion speaks only of suspects that there are" (seed: u8, day: Day, 
 fn expect_the_right_doubt(edit app: App) {
   starred = app.marks.keys().filter(number => app.job.reading(number)?.installed is none)
   unhinted = app.marks.keys().filter(number => app.marks.get(number) != app.job.hint(number))
-  for number, offer in app.job.offers() {
-    if not offer.is_bought { continue }
+  for number in 0..app.job.offers().size {
+    if app.job.reading(number) is none { continue }
     app.choose_test_point(number)
     text = line(app)
     is_stuck = app.marks.has(number) and app.suspects().is_empty()

@@ -27,7 +27,7 @@ pub type Refusal =
   | hint_too_dear
 
 // What the player knows about a test point before buying its trace.
-pub data Offer { spot: SpotId, price: Price, has_record: Bool, is_bought: Bool }
+pub data Offer { spot: SpotId, price: Price, has_record: Bool }
 
 pub type Job {
   puzzle: Puzzle,
@@ -93,12 +93,7 @@ pub fn Job.offers(self) -> List<Offer> {
 
   List.filled_by(@paid.size, number => {
     point = @puzzle.test_points[number]
-    Offer {
-      spot: point.spot,
-      price: point.price,
-      has_record: point.installed is not none,
-      is_bought: @paid[number] is not none,
-    }
+    Offer { spot: point.spot, price: point.price, has_record: point.installed is not none }
   })
 }
 

@@ -15,7 +15,7 @@ test "a trace stays hidden until it's bought, and costs its price once" {
   job.buy(0)
   expect first is not none and job.reading(1)?.today == first
   expect job.earnings() == 400 - job.offers()[1].price
-  expect job.offers().map(offer => offer.is_bought) == [true, true, false, false, false, false]
+  expect job.paid.map(price => price is not none) == [true, true, false, false, false, false]
 }
 
 test "opening the fault's spot fixes it, and makes every trace free" {
