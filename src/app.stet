@@ -183,7 +183,7 @@ pub fn App.jump_to_echo(edit self, direction: Int, reach: Reach) {
 // Explains the echo at the cursor, if the player is following.
 pub fn App.explanation(self) -> Explanation? {
   spec point = @reading()
-  spec step = 2 * @scope.cursor
+  spec step = 2 * @scope.cursor  // Out and back, spelled out so that this checks `cursor_step`.
   claim (result is not none) == @scope.is_following
   claim if result is some(echo) {
     echo == follow.explain(@job.cables(), point.spot, echo.subject, step)
@@ -201,7 +201,7 @@ pub fn App.explanation(self) -> Explanation? {
   }
 
   if not @scope.is_following { return none }
-  follow.explain(@job.cables(), @reading().spot, @subject(), 2 * @scope.cursor)
+  follow.explain(@job.cables(), @reading().spot, @subject(), @scope.cursor_step())
 }
 
 // While a job is on, the paths and their sum are the same wherever the fault is.
@@ -220,7 +220,7 @@ fn App.subject(self) -> Subject {
 // record.
 pub fn App.unexplained(self, explanation: Explanation) -> Int? {
   if explanation.subject is not :sound or @reading().installed is not none { return none }
-  @reading().today[2 * @scope.cursor] - explanation.sum
+  @reading().today[@scope.cursor_step()] - explanation.sum
 }
 
 // `direction` is 1 for the next weaker path, or -1 for the next stronger.

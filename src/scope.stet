@@ -1,8 +1,10 @@
-// The oscilloscope's knobs, and what it plots. It counts in metres of cable: an echo from a metre
-// further away takes two more time steps, one out and one back.
+// The oscilloscope's knobs, and what it plots. It counts in metres of cable.
 import ./puzzle { TestPoint, trace_steps }
 
-pub const last_metre = trace_steps / 2 - 1
+// An echo from a metre further away takes one more time step out, and one more back.
+pub const steps_per_metre = 2
+
+pub const last_metre = trace_steps / steps_per_metre - 1
 pub type Metres = Int where 0 <= it <= last_metre
 
 pub table Mode | title: Str                     | next: Mode {
@@ -29,6 +31,7 @@ pub type Scope {
 
 pub fn Scope.new() -> Scope { Scope {} }
 
+pub fn Scope.cursor_step(self) -> Size { steps_per_metre * @cursor }
 pub fn Scope.full_scale_millivolts(self) -> Int { full_scales[@gain] }
 pub fn Scope.dots_per_metre(self) -> Int { 1 << @zoom }
 pub fn Scope.is_at_widest_zoom(self) -> Bool { @zoom == 0 }
@@ -129,7 +132,7 @@ pub proof fn overlay_shows_every_change(scope: Scope, point: TestPoint, step: Si
 pub fn Scope.jump_to_echo(edit self, point: TestPoint, direction: Int, reach: Reach) {
   var metres = @cursor + direction
   while 0 <= metres <= last_metre {
-    if @bars(point, 2 * metres, reach) != (0, 0) { return @move_cursor_to(metres) }
+    if @bars(point, steps_per_metre * metres, reach) != (0, 0) { return @move_cursor_to(metres) }
     metres += direction
   }
 }

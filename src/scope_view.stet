@@ -1,7 +1,7 @@
 // Draws a trace in braille, which has two dots across and four down in each cell.
 import extra/tui { Frame, Run, Style }
 import ./puzzle { TestPoint }
-import ./scope { Reach, Scope, last_metre }
+import ./scope { Reach, Scope, last_metre, steps_per_metre }
 import ./styles
 
 // The columns that label the heights.
@@ -31,6 +31,14 @@ fn Window.new(scope: Scope, room: Size, rows: Size) -> Window {
 fn Window.column_of(self, metres: Int) -> Int? {
   column = metres * @dots_per_metre / 2 - @scrolled
   if 0 <= column < @columns { gutter + column } else { none }
+}
+
+// Returns the time step that's drawn on the left (0) or right (1) side of one of the plot's
+// columns. A metre's dots are shared between its two steps. At the widest zoom it has only one, and
+// so the odd steps are skipped, which never have an echo.
+fn Window.step_at(self, column: Int, side: Int) -> Int {
+  dots_from_start = 2 * (@scrolled + column) + side
+  dots_from_start * steps_per_metre / @dots_per_metre
 }
 
 // Returns the plot's reach in a frame of `rows`, which has `full_rows` when following is off.
@@ -83,24 +91,30 @@ fn draw_cell(
   row: Int,
   reach: Reach,
 ) {
-  baseline = 2 * window.rows
+  // A cell is four dots tall, and the line is halfway down the plot.
+  top = 2 * window.rows - 4 * row
   var dots = 0, has_today = false, has_installed = false
   for side in 0..2 {
-    step = (2 * (window.scrolled + column) + side) * 2 / window.dots_per_metre
+    step = window.step_at(column, side)
     (front_bar, back_bar) = scope.bars(point, step, reach)
-    front = bar_bits(side, baseline - 4 * row, front_bar)
-    back = bar_bits(side, baseline - 4 * row, back_bar)
+    front = bar_bits(side, top, front_bar)
+    back = bar_bits(side, top, back_bar)
     dots |= front | back
 
-    // Each side is judged alone, since at the widest zoom it's a metre of its own.
+    // Each side is judged alone, since at the widest zoom it's a metre of its own. Only the
+    // overlay's bars differ, and it has today in front. So a side is installation day's if that
+    // day's bar hides today's, and is today's if today has any dot of its own.
     if front == back { continue }
-    if (front | back) == back { has_installed = true } else { has_today = true }
+    if covers(back, front) { has_installed = true } else { has_today = true }
   }
 
   if dots == 0 { return }
   glyph = Char.of(u32(blank_braille + dots)) else panic("every braille pattern is a character")
   frame.put(gutter + column, row, "{glyph}", cell_style(has_today, has_installed))
 }
+
+// Whether every one of the `inner` dots is among the `outer` ones.
+fn covers(outer: Int, inner: Int) -> Bool { (outer | inner) == outer }
 
 table cell_style(has_today: Bool, has_installed: Bool) -> Style {
   false | false => styles.signal
@@ -147,7 +161,7 @@ fn draw_ruler(edit frame: Frame, window: Window) {
 
 // Gives the heights at the cursor.
 pub fn readout(scope: Scope, point: TestPoint) -> Text {
-  step = 2 * scope.cursor
+  step = scope.cursor_step()
   today = "step {step} = {scope.cursor} m   today {millivolts(point.today[step])}"
   installed = point.installed else return "{today} mV"
   change = point.today[step] - installed[step]
