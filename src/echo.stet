@@ -26,6 +26,10 @@ table Obstacle | reflects: Int | passes: Int {
   shorted      | -6            | 0
 }
 
+fn Obstacle.sixths(self, turns_back: Bool) -> Int {
+  if turns_back { @reflects } else { @passes }
+}
+
 // The tester is plugged in at the cabinet or a socket. On installation day there was no fault.
 pub data Setup { tester: SpotId, fault: Fault? }
 
@@ -87,8 +91,7 @@ pub fn sixths_sent(cables: Wiring, setup: Setup, from: SpotId, spot: SpotId, to:
   proved require cables.is_joined(spot, from) and cables.is_joined(spot, to)
   claim result == share(cables, setup, from, spot, to)
 
-  obstacle = obstacle_at(cables, setup, spot)
-  if to == from { obstacle.reflects } else { obstacle.passes }
+  obstacle_at(cables, setup, spot).sixths(turns_back: to == from)
 }
 
 // The height of the wave that reaches `to` from `spot` at a time step.
@@ -135,6 +138,9 @@ fn advance(cables: Wiring, setup: Setup, waves: Waves) -> Waves {
     invariant is_scattered(cables, setup, done, SpecMap.of(moved))
 
     spec before = SpecMap.of(moved)
+
+    // This is the inner loop of every trace. `sixths_sent` would look the obstacle up again for
+    // each neighbor.
     obstacle = obstacle_at(cables, setup, spot)
     for count, to in cables.spots[spot].neighbors {
       invariant has_added(
@@ -148,7 +154,7 @@ fn advance(cables: Wiring, setup: Setup, waves: Waves) -> Waves {
         cables.spots[spot].neighbors[..count],
       )
 
-      sixths = if to == from { obstacle.reflects } else { obstacle.passes }
+      sixths = obstacle.sixths(turns_back: to == from)
       prove sixths == share(cables, setup, from, spot, to)
       if sixths != 0 { moved.get_or_insert((spot, to), 0) += height * sixths / 6 }
     }
