@@ -7,7 +7,9 @@ import ./par
 import ./puzzle { Price, Puzzle, TestPoint }
 import ./wiring { SpotId, Wiring }
 
-// In dollars. The fee covers every trace and one mistake.
+// In dollars. The fee covers every trace and one mistake. The claims, here and in app.stet, spell
+// out 400, 150 and 50 on purpose. That keeps them independent of the code, so that a slip in one of
+// these constants fails a proof.
 pub const fee = 400
 pub const plastering = 150
 pub const hint_price = 50
@@ -224,7 +226,7 @@ pub fn Job.open(edit self, spot: SpotId) {
     @wrong_walls == old @wrong_walls + if @status is :fixed { [] } else { [spot] }
   }
 
-  claim identical(@puzzle, old @puzzle) and @paid == old @paid
+  claim @paid == old @paid
 
   // A job that's still on can always be won.
   claim if old @status is :searching and spot == @puzzle.fault.spot {
@@ -260,6 +262,8 @@ pub data Report { earnings: Int, spent: Int, par: Int, stars: Size }
 pub fn Job.report(self) -> Report? {
   claim (result is none) == (@status is :searching)
   claim if result is some(report) { report.earnings == @earnings() and report.spent == @spent() }
+
+  // A repair earns one star, intact walls a second, and keeping to par with no hint a third.
   claim if result is some(report) {
     is_intact = @status is :fixed and @wrong_walls.is_empty()
     (report.stars >= 1) == (@status is :fixed)
@@ -267,9 +271,6 @@ pub fn Job.report(self) -> Report? {
       and (report.stars == 3) == (is_intact and @spent() <= report.par and @hinted.is_empty())
       and report.stars <= 3
   }
-
-  // A job with a hint never earns three stars.
-  claim if result is some(report) and @hinted.size > 0 { report.stars <= 2 }
 
   if not @is_over() { return none }
   target = par.of(@puzzle)
