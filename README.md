@@ -1,8 +1,29 @@
 # Echoes in the Wiring
 
-A fault-finding game for the terminal. The fourth floor has lost its connection, and the residents
-would like their walls left intact. Study the echoes of a test pulse, compare them with
-installation day's, buy a few traces from other sockets, and choose which wall to open.
+This is a fault-finding game for the terminal. The fourth floor has lost its connection, and the
+residents would like their walls left intact. You study the echoes of a test pulse, compare them
+with installation day's, buy a few traces from other sockets, and choose which wall to open. A game
+is a week of five jobs, which get harder from Monday to Friday.
+
+## Building it
+
+The game is written in Stet. Build it at the top of the project, and run it in either way:
+
+    stet build
+    tmp/main                           # a new week
+    tmp/main --seed 7 --day friday     # the same building every time, on the hardest day
+
+It needs a terminal of at least 80 columns by 22 rows, whose font has braille. A smaller window
+shows only a notice, and no key but Ctrl-C does anything until you enlarge it.
+
+## Winning a first job
+
+A break reflects the pulse upward and a short downward, but sockets and junctions echo too. The
+**first** echo that has changed since installation day tells you how far away the fault is.
+
+1. Run `tmp/main --seed 1` in a window of 80 by 24, and press Enter to leave the help.
+2. Press `v` to see only what has changed, and ↑ to raise the gain. Press `]` to jump to the first
+   echo, and `m` to mark it. Each wall that is 15 m along the cable from the cabinet gets a `?`:
 
 ```
  Echoes in the Wiring   Monday, seed 1                                 Pay $400
@@ -31,25 +52,14 @@ step 30 = 15 m   today -43.29   installed +44.51   change -87.79 mV
 ←→[] cursor ↑↓ gain +- zoom v view m mark e follow Tab point Enter open ? help
 ```
 
-## Running it
+3. Press `1` and `y` to buy the trace from socket 1, which is much nearer one `?` than the other.
+   Mark its first change with `]` and `m`. Only one `?` is left.
+4. Press Tab to point at it, and Enter and `y` to open it. You have found the short, and earned
+   $370 and three stars. Press `n` for Tuesday's job.
 
-It's written in Stet, and needs a terminal of at least 80 columns by 22 rows whose font has braille.
-A smaller window shows only a notice, and every key but Ctrl-C does nothing until you enlarge it.
+On later jobs the first change may be too faint to see, so raise the gain before you trust a mark.
 
-    stet build
-    tmp/main                           # a new week of five jobs
-    tmp/main --seed 7 --day friday     # the same building every time, on the hardest day
-
-## Playing
-
-A pulse travels one metre in each time step. A break reflects it upward and a short downward, but
-sockets and junctions echo too, and every echo rattles around the branches again.
-
-1. Find the **first** echo that has changed since installation day. It may be faint, so raise the
-   gain. As the cursor moves, the plan lights up every spot at that distance.
-2. Mark it. Each wall that fits your marks gets a `?`.
-3. Choose a socket that tells those walls apart, buy its trace, and mark its first change too.
-4. Open the wall that's left.
+## Playing on
 
 | Key | Does | Key | Does |
 |-|-|-|-|
@@ -62,146 +72,64 @@ sockets and junctions echo too, and every echo rattles around the branches again
 | e | follow the echo at the cursor, or stop | , . | a stronger or a weaker path |
 | h | buy a hint, for $50 and the third star | | |
 
-At the widest zoom, two metres share a column, and each cell has only one color. Where one metre
-would have today's color and the other installation day's, the overlay uses a fourth, which the
-legend calls "mixed". Zoom in with `+` to tell them apart.
+**Pay and stars.** A job pays $400, less traces and hints. A wrong wall costs $150, and a second one
+ends the job with no pay. A repair earns one star, or two if you opened no wrong wall. It earns
+three if you also bought no hint and kept to par, which is what the best choice of sockets costs
+with the worst luck. After Friday's job, `n` shows the payslip, and Enter starts the next week.
 
-To try it, run `tmp/main --seed 1` and press Enter, then `v ] m`, `1 y ] m`, Tab, Enter and `y`.
+**Sockets.** One that is marked `*` has no record from installation day. It's a $5 gamble, since
+other echoes may hide the fault's, or point the other way. You can't get at those drawn as `o`.
 
-A job pays $400, less traces and hints. A wrong wall costs $150, and a second one ends the job. You
-get three stars for intact walls if you buy no hint and keep to par, which is what the best choice
-of sockets costs with the worst luck. To beat par, notice which old echoes have vanished, or read
-one of the cheap sockets marked `*`, which have no trace from installation day. Those are a $5
-gamble, since other echoes may hide the fault's: the trace may point the other way at the fault, or
-show nothing there. You can't get at the sockets drawn as `o`.
+**Hints.** Press `h` and `y` to have the first change on this trace marked. If you move or remove
+that mark, `h` puts it back for free. A `*` socket has no hint, and you aren't sold one that would
+leave no pay after every trace and one wrong wall. That allows all of Monday's hints, and usually
+two or three on later days.
 
-After Friday's job, `n` shows the week's payslip. There, Enter starts the next week, `q` quits, and
-`n` does nothing.
+**Following an echo.** Press `e` to see, for free, where the echo at the cursor came from. The plan
+draws its five strongest paths in double lines, one at a time. Until the job is over they are the
+paths of sound wiring, so an old echo that has vanished points to a `?` on its route. That can help
+you to beat par.
 
-### Hints
+**Colors.** The overlay colors an echo by the day that has it. At the widest zoom, two metres share
+a column. Where one would have today's color and the other installation day's, the cell has a color
+that the legend calls "mixed". Zoom in with `+` to tell them apart.
 
-If you can't find the first change on a trace, press `h` and then `y`. For $50, the cursor goes to
-that change and marks it. You can move or remove the mark as usual, and `h` puts it back for free.
-A job on which you bought a hint earns two stars at most. Par and "Traces cost" leave hints out.
-If no wall fits though this trace's mark is on its hint, the advice names another mark to doubt.
+## What's proved, and what's only tested
 
-A `*` socket has no record, and so no hint. Nor are you sold one that would leave no pay after every
-trace and one wrong wall. That allows all of Monday's hints, and usually two or three on later days.
+`stet prove --thorough` checks the proofs, and `stet test --thorough --scripts` runs the tests.
+These rules are proved, for as long as the game doesn't crash or hang:
 
-### Following an echo
+- Every echo has a real path of exactly that many steps, and the height that the rules for
+  junctions, sockets and faults give it. Repeating a test gives the same trace.
+- Every building that you get is fair. The traces that have a record tell the fault from every other
+  spot, and each first changes at the fault's distance, upward for a break and downward for a short.
+  The game ensures this by checking each building, and drawing another if it's unfair.
+- While a job is on, it gives out neither the fault, par nor a trace that you haven't bought, and
+  the paths that you follow are the same wherever the fault is.
+- You pay for a trace or a hint once at most, and only after a `y`. Pay, stars and the limit on hints
+  are as given above, and a hint marks the very first change on its trace.
+- Once you have a mark, the walls that get a `?` are just those that can be opened and fit all of
+  your marks. Opening the fault's wall wins, and nothing else does.
+- The advice never chooses to doubt a mark that's on a hint you've bought.
+- The paths that you follow are real, and none that's left out loses fewer decibels. The sum that's
+  given with them is the height that they explain.
+- Wherever the difference has a bar, the two days' bars in the overlay differ.
+- The game doesn't change while the window is reported to be smaller than 80 by 22.
 
-Press `e` to see where the echo at the cursor came from. It's free. Two lines under the scope give
-the number of paths and their sum, and one of the five strongest, whose route the plan draws in
-double lines. `.` goes to a weaker path, and `,` back.
+That no path is listed twice is checked on every call. Everything else is only tested:
 
-```
- ╔═══════════╩═════╦═══════╦━━━━━━━━━2─┴─────────────┤
- ?                 ┃      [0]                        │
- ║───────────┬─────┗━━━━━o─┬───────────┬─────────────┤
- ║ 4E        │ 4F          │ 4G        │ 4H          │
- ║ Mbeki     │ Kowal       │ Dubois    │ Tanaka      │  , stronger  . weaker
- ╚═══════o───┴─────────────┴───────────┴─────────────┘  [ ] is 0 m from 0
-
-step 46 = 23 m   today +39.11   installed +99.26   change -60.15 mV
-Sound wiring: 96 paths, sum +99.26, rest -3.16 mV
-Path 1: +43.90 mV, turns at socket 23 m
-```
-
-While the job is on, they're the paths of the sound wiring, so an old echo that has vanished points
-to a `?` on its route. On a `*` socket, you also get the part of today's height that they leave
-unexplained. After the job they're today's paths, or in the difference, the new ones that turn at
-the fault and the lost ones that used to pass through it.
-
-## What's proved, and what's tested
-
-The proofs are about the game's rules, and hold whenever it doesn't crash or hang. That it doesn't,
-and that the screen draws what the rules give, are only tested.
-
-Proved about traces:
-- The wiring has no loops, and each distance is the shortest one along the cable.
-- Every echo has a real path of exactly that many steps, from the tester and back. The path doesn't
-  pass the fault, or turn around on sound, unbranched cable.
-- An echo's height is what the rules for junctions, sockets and faults give, with each wave rounded
-  toward zero to the nanovolt.
-- A fault changes nothing in a trace before twice its distance. At that step, a break never lowers
-  the trace and a short never raises it.
-- Repeating a test gives the same trace. It depends only on the wiring, the fault and the socket.
-- Wherever the difference has a bar, the two days' bars in the overlay differ, at the same gain and
-  plot height. Drawing and coloring those bars is only tested.
-
-Proved about a job:
-- You get a trace only once you've bought it or the job is over. You pay the asking price, once.
-- Pay is $400, less the traces, $50 for each hint and $150 for a wrong wall. Whatever you buy, it's
-  above $0 unless you open two wrong walls, and then it's $0.
-- A repair earns one star, or two with no wrong wall. It earns three if you also kept to par and
-  bought no hint, so a job with a hint never does. Working out par is only tested.
-- While the job is on, a hint is for sale for any trace on the scope that has a record, unless you
-  have it already or it would leave no pay after every trace and one wrong wall. You pay for it once
-  at most, and only when `y` answers its question.
-- Buying a hint, or putting it back, leaves the cursor and the mark on the very first step at which
-  that trace differs from installation day's.
-- When no wall fits, the advice never chooses to doubt a mark that's on a hint you've bought, or to
-  look for an earlier change on that trace. Putting its choice into words is only tested.
-- The fault is in plain cable, and you can open any such wall once while the job is on. Opening the
-  fault's wins, and nothing else does. You're asked about the wall at the pointer, and a yes opens
-  that wall and no other.
-- Once you have a mark, a wall gets a `?` exactly when it can be opened and fits all of your marks.
-- While a job is on, it tells you about the fault only through the cabinet's trace, what you've
-  bought and the walls that you've opened, and it keeps par to itself. The screen can't peek by
-  making the building again, or by buying or opening anything without your `y`. This leaves out any
-  clue in how the plan and the prices were chosen.
-- Below 80 by 22, the game doesn't change, and none of its keys quits it, though Ctrl-C still does.
-  That it knows the window's true size as each key is typed is only tested.
-
-Proved about following an echo:
-- Each path that's found keeps to the cable, first returns at exactly the cursor's step, and turns
-  back only at a junction, a socket or the fault. None of today's passes the fault.
-- A path's height is the pulse times the share that goes on at each spot, rounded as a trace is. A
-  lost path has its sign reversed.
-- The paths come in order of their loss in decibels. One is left out only if five are found that
-  lose no more than it does. That a smaller loss is a greater height is only tested, for every mix
-  of shares that fits on a trace. That none is found twice is checked on every call.
-- The sum is the height at the cursor: the sound wiring's while the job is on, and then today's or
-  the change. The rest is that sum less the paths that were found. That the paths which were left
-  out really add up to it is only tested.
-- While the job is on, the paths and their sum are the same wherever the fault is.
-
-Every building is checked for these two rules, and drawn again if it fails. It's proved that you
-never get one that breaks them:
-- The cabinet and the sockets that have a record tell the fault from every other spot: from at least
-  one of them, the two are at different distances along the cable.
-- On each of their traces, the first change is at twice the fault's distance, and is at least
-  0.5 mV. It's upward for a break and downward for a short.
-
-Only tested:
-- That a fair building is always found, is hard enough for its day, and has its cable in the walls,
-  with a place on the plan for each spot and one cable from the cabinet.
-- That sockets and prices are drawn without regard to the fault. A building is kept only if it's
-  fair, though, and that can be a clue in itself, as NOTES.md says.
-- That marking each first change leaves just the fault.
-- That the rules for heights agree with a model that adds up every path by itself.
-- The number of paths, their sum and the rest, against a model that lists every path, as far as it
-  can keep up and at most to 40 m.
-- The rest of following: which view gets which paths after the job, a `*` socket's unexplained
-  height, the list of turns, the route on the plan, and going back to the strongest path.
-- That a hint leaves the gain, zoom, view, pointer and other marks alone, which reason is given for
-  refusing one, and that a job's first hint and all of Monday's are for sale.
-- That the help gives the pay that you really get.
-- Par, against a model that tries every way to spend a budget, and the week and its payslip.
-- What's drawn. Tests read the plan back glyph by glyph and compare it with the wiring, and check
-  the lit spots, the echoes and the ruler at each distance, the overlay's colors at each gain and
-  zoom, and that `[` and `]` stop at just the echoes that are drawn, on short and tall screens,
-  following or not.
-- That the screen gives nothing away. Tests play beside a decoy job, which has another fault and
-  other unbought traces, and compare every glyph and color.
-- That every page is whole at 80 by 22, that a smaller window shows the notice, and that the game
-  comes back as it was, whatever was typed there.
-- The rest of the advice, with every set of traces marked, and with hints bought or moved on three.
-- That a seed's jobs stay the same, on 20 of them.
-- The keys, that pressing one twice never skips a result, and that nothing panics. test/run.stet
-  plays a whole week on the built program, buys a hint on Friday, and follows each job's last echo.
+- Tests check what's drawn, its colors, the advice's words, the keys, resizing and the payslip. They
+  play beside a decoy job with another fault, to check that the screen gives nothing away.
+- Par, the count of an echo's paths and the sum of those left out are compared with slow, plain
+  models. So are the heights of the echoes, and that a path which loses less is taller.
+- Tests check that a fair building is always found, that it's hard enough for its day, that a seed
+  keeps its jobs, and that sockets and prices are drawn without regard to the fault. A building's
+  being fair can still be a clue, as NOTES.md says.
+- Random keys look for crashes, and test/run.stet plays a whole week on the built program.
 
 ## The code
+
+SPEC.md is the brief, and NOTES.md has the rules that must always hold and the finer ones.
 
 | In src/ | |
 |-|-|
@@ -213,3 +141,8 @@ Only tested:
 | app, scope | the player's marks, pointer and knobs |
 | view, plan_view, scope_view, follow_view, advice, pages, styles | the screen and the keys |
 | proofs/ | the lemmas about distances, heights, reflections and paths |
+
+A module's tests are in the .tests file of the same name. Other tests of the screen are filed by
+subject: help, payslip, traces, hints, walls, following, scope_keys, overlay, window and secrecy.
+They type through a `Player` (player.tests), and read the named parts of a `Screen` (screen.tests).
+The keys are named in test/keys.stet, and the runs of keys that tests share are in moves.tests.

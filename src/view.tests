@@ -1,10 +1,10 @@
 // The workbench as a whole: its layout, its footer and its questions.
-import ./moves
+import ./moves { open_suspect }
 import ./player { Player }
 import ./puzzle { Day }
 import /test/keys { enter, escape, up }
 
-test "the screen in README.md is what the game shows" {
+test "the first job in README.md goes as it's shown there" {
   var player = Player(rows: 24)
   expect player.press("v{up}]m").lines() == [
     " Echoes in the Wiring   Monday, seed 1                                 Pay $400",
@@ -32,6 +32,12 @@ test "the screen in README.md is what the game shows" {
     "2 walls fit. Which socket would best tell them apart? Press its number.",
     "←→[] cursor ↑↓ gain +- zoom v view m mark e follow Tab point Enter open ? help",
   ]
+
+  expect player.press("1y]m").advice().starts_with("One wall fits")
+  won = player.press(open_suspect)
+  expect won.advice().starts_with("You found the short!")
+  expect won.pay() == 370 and won.footer().starts_with("★★★")
+  expect player.press("n").header().contains("Tuesday")
 }
 
 test "the footer names e during a job, and after a dear one" {
