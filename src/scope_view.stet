@@ -1,4 +1,5 @@
 // Draws a trace in braille, which has two dots across and four down in each cell.
+import arrays
 import extra/tui { Frame, Run, Style }
 import ./puzzle { TestPoint }
 import ./scope { Reach, Scope, last_metre, steps_per_metre }
@@ -59,9 +60,8 @@ pub fn draw(edit frame: Frame, scope: Scope, point: TestPoint, flags: [Flag], re
   cursor = window.column_of(scope.cursor) else panic("the window follows the cursor")
   for row in 0..window.rows { frame.put(cursor, row, "┊", styles.cursor) }
   for column in 0..window.columns {
-    for row in 0..window.rows {
-      draw_cell(edit frame, window, scope, point, column, row, reach)
-    }
+    bars = arrays.map([0, 1], side => scope.bars(point, window.step_at(column, side), reach))
+    for row in 0..window.rows { draw_cell(edit frame, window, column, row, bars) }
   }
 
   limit = scope.full_scale_millivolts()
@@ -82,28 +82,19 @@ pub fn draw(edit frame: Frame, scope: Scope, point: TestPoint, flags: [Flag], re
   }
 }
 
-fn draw_cell(
-  edit frame: Frame,
-  window: Window,
-  scope: Scope,
-  point: TestPoint,
-  column: Int,
-  row: Int,
-  reach: Reach,
-) {
+// `bars` has the front and back bars for each side of the column.
+fn draw_cell(edit frame: Frame, window: Window, column: Int, row: Int, bars: [(Int, Int); 2]) {
   // A cell is four dots tall, and the line is halfway down the plot.
   top = 2 * window.rows - 4 * row
   var dots = 0, has_today = false, has_installed = false
-  for side in 0..2 {
-    step = window.step_at(column, side)
-    (front_bar, back_bar) = scope.bars(point, step, reach)
+  for side, (front_bar, back_bar) in bars {
     front = bar_bits(side, top, front_bar)
     back = bar_bits(side, top, back_bar)
     dots |= front | back
 
     // Each side is judged alone, since at the widest zoom it's a metre of its own. Only the
-    // overlay's bars differ, and it has today in front. So a side is installation day's if that
-    // day's bar hides today's, and is today's if today has any dot of its own.
+    // overlay's bars differ, and it has today in front. So a side is today's if today has any dot
+    // of its own, and otherwise the extra dots make it installation day's.
     if front == back { continue }
     if covers(back, front) { has_installed = true } else { has_today = true }
   }
