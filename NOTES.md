@@ -28,8 +28,8 @@
 - The floor shares one branching cable, so a fault anywhere takes out all of it. The plan shows it
   accurately from above, and one fault, in plain cable, is all that has changed since installation.
 - A socket reflects half of a wave, and the cabinet and the tester none. Cable loses nothing.
-- A trace has 256 time steps, and leaves out the pulse itself. Even on a `*` socket, it's the true
-  sum of its echoes.
+- A pulse travels one metre in each time step. A trace has 256 steps, and leaves out the pulse
+  itself. Even on a `*` socket, it's the true sum of its echoes.
 - The cabinet always has a record, but its trace alone leaves two or more walls at the fault's
   distance. Later days have more sockets, more such walls and a deeper fault.
 - I may rule out walls that no socket tells from each other, since the fault is never there. A

@@ -100,14 +100,16 @@ that the legend calls "mixed". Zoom in with `+` to tell them apart.
 These rules are proved, for as long as the game doesn't crash or hang:
 
 - Every echo has a real path of exactly that many steps, and the height that the rules for
-  junctions, sockets and faults give it. Repeating a test gives the same trace.
+  junctions, sockets and faults give it, apart from rounding. Repeating a test gives the same trace.
 - Every building that you get is fair. The traces that have a record tell the fault from every other
   spot, and each first changes at the fault's distance, upward for a break and downward for a short.
   The game ensures this by checking each building, and drawing another if it's unfair.
 - While a job is on, it gives out neither the fault, par nor a trace that you haven't bought, and
   the paths that you follow are the same wherever the fault is.
-- You pay for a trace or a hint once at most, and only after a `y`. Pay, stars and the limit on hints
-  are as given above, and a hint marks the very first change on its trace.
+- You pay for a trace or a hint once at most, and only after a `y`. Your pay is as given above, and
+  so are your stars, for whatever par is worked out to be.
+- A hint marks the very first change on its trace, and never uses up the pay that every trace and
+  one wrong wall would leave.
 - Once you have a mark, the walls that get a `?` are just those that can be opened and fit all of
   your marks. Opening the fault's wall wins, and nothing else does.
 - The advice never chooses to doubt a mark that's on a hint you've bought.
@@ -120,11 +122,11 @@ That no path is listed twice is checked on every call. Everything else is only t
 
 - Tests check what's drawn, its colors, the advice's words, the keys, resizing and the payslip. They
   play beside a decoy job with another fault, to check that the screen gives nothing away.
-- Par, the count of an echo's paths and the sum of those left out are compared with slow, plain
-  models. So are the heights of the echoes, and that a path which loses less is taller.
+- Par, the count of an echo's paths, their order by height and the sum of those left out are
+  compared with slow, plain models.
 - Tests check that a fair building is always found, that it's hard enough for its day, that a seed
-  keeps its jobs, and that sockets and prices are drawn without regard to the fault. A building's
-  being fair can still be a clue, as NOTES.md says.
+  keeps its jobs, that all of Monday's hints are for sale, and that sockets and prices are drawn
+  without regard to the fault. That a building is fair can still be a clue, as NOTES.md says.
 - Random keys look for crashes, and test/run.stet plays a whole week on the built program.
 
 ## The code
