@@ -1,5 +1,4 @@
 // Draws a trace in braille, which has two dots across and four down in each cell.
-import arrays
 import extra/tui { Frame, Run, Style }
 import ./puzzle { TestPoint }
 import ./scope { Reach, Scope, last_metre, steps_per_metre }
@@ -60,8 +59,9 @@ pub fn draw(edit frame: Frame, scope: Scope, point: TestPoint, flags: [Flag], re
   cursor = window.column_of(scope.cursor) else panic("the window follows the cursor")
   for row in 0..window.rows { frame.put(cursor, row, "┊", styles.cursor) }
   for column in 0..window.columns {
-    bars = arrays.map([0, 1], side => scope.bars(point, window.step_at(column, side), reach))
-    for row in 0..window.rows { draw_cell(edit frame, window, column, row, bars) }
+    left = scope.bars(point, window.step_at(column, side: 0), reach)
+    right = scope.bars(point, window.step_at(column, side: 1), reach)
+    for row in 0..window.rows { draw_cell(edit frame, window, column, row, [left, right]) }
   }
 
   limit = scope.full_scale_millivolts()
